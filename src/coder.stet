@@ -1,0 +1,200 @@
+// An adaptive range coder for small signed numbers.
+//
+// The stream is one long fraction, written 32 bits at a time. Each symbol narrows a range around
+// that fraction in proportion to how often its model has seen it, so a symbol that's nearly certain
+// costs a small part of a bit.
+
+// A signed byte, renumbered so that small ones come first: 0, -1, 1, -2, 2…
+pub type Code = u8
+
+pub type Symbol = Int where 0 <= it < 16
+
+// The stream ended early, or holds something that no writer makes.
+pub data BadStream {}
+
+pub inline fn to_code(error: u8) -> Code {
+  claim from_code(result) == error by bits
+  claim (result == 0) == (error == 0) by bits
+
+  (error <<% 1) ^ u8.wrap(i8.wrap(error) >> 7)
+}
+
+pub inline fn from_code(code: Code) -> u8 { (code >> 1) ^ (u8(0) -% (code & 1)) }
+
+// A code is written as the symbol of its group, and then its place in the group as plain bits.
+type PlainBits = Int where 0 <= it <= 7
+
+const first_codes: [u8; 16] = [0, 1, 2, 3, 4, 5, 6, 7, 8, 12, 16, 24, 32, 48, 64, 128]
+const plain_bits: [PlainBits; 16] = [0, 0, 0, 0, 0, 0, 0, 0, 2, 2, 3, 3, 4, 4, 6, 7]
+const groups: [u8; 256] = group_of_each_code()
+
+fn group_of_each_code() -> [u8; 256] {
+  var symbols = [u8(0); 256]
+  for symbol, first in first_codes { symbols[Int(first)..].fill(u8(symbol)) }
+  symbols
+}
+
+const share_bits = 15
+const all_shares = 1 << share_bits
+
+// How likely each symbol is. Symbol s has the shares from starts[s] up to starts[s + 1], and always
+// has at least one.
+pub type Model { starts: [u16; 17], seen: u8 }
+
+pub fn Model.new() -> Model {
+  var starts = [u16(0); 17]
+  for symbol in 0..=16 { starts[symbol] = u16(symbol * all_shares / 16) }
+  Model { starts, seen: 0 }
+}
+
+// Moves the shares part of the way toward `symbol`: half at first, and 1/128 once it has settled.
+inline fn Model.learn(edit self, symbol: Symbol) {
+  rate = min(u64(@seen).bit_width() + 1, 7)
+  @seen = min(@seen, 254) + 1
+
+  var starts = [i16(0); 16]
+  for k in 0..16 { starts[k] = i16.wrap(@starts[k]) }
+  for k in 0..16 {
+    // Steps are rounded away from zero, or a model would stall short of being certain.
+    gap = certain_starts[symbol][k] -% starts[k]
+    starts[k] = starts[k] +% (gap >> rate) +% if gap > 0 { i16(1) } else { 0 }
+  }
+
+  for k in 0..16 { @starts[k] = u16.wrap(starts[k]) }
+}
+
+// For each symbol, the starts of a model that has seen nothing else.
+const certain_starts: [[i16; 16]; 16] = starts_when_certain()
+
+fn starts_when_certain() -> [[i16; 16]; 16] {
+  var starts = [[i16(0); 16]; 16]
+  for symbol in 0..16 {
+    for k in 0..16 {
+      starts[symbol][k] = i16(if k > symbol { all_shares - 16 + k } else { k })
+    }
+  }
+
+  starts
+}
+
+inline fn Model.symbol_at(self, share: u16) -> Symbol {
+  var passed = u16(0)
+  for k in 0..16 {
+    passed |= if @starts[k] <= share { u16(1) << k } else { 0 }
+  }
+
+  u64(passed >> 1).bit_width()
+}
+
+// The range is kept at least this wide, so that every share and plain bit has room in it.
+const min_range: u64 = 1 << 32
+
+pub type Writer { bytes: List<u8> = [], low: u64 = 0, range: u64 = u64.max_value() }
+
+pub fn Writer.new() -> Writer { Writer {} }
+
+pub inline fn Writer.put_symbol(edit self, edit model: Model, symbol: Symbol) {
+  @put(edit model, symbol, 0, 0)
+}
+
+pub inline fn Writer.put_code(edit self, edit model: Model, code: Code) {
+  symbol = Int(groups[Int(code)])
+  @put(edit model, symbol, code - first_codes[symbol], plain_bits[symbol])
+}
+
+inline fn Writer.put(edit self, edit model: Model, symbol: Symbol, place: u8, bits: PlainBits) {
+  share = @range >> share_bits
+  start = model.starts[symbol]
+  @range = (share * u64(model.starts[symbol + 1] - start)) >> bits
+  @raise_low(share * u64(start) + @range * u64(place))
+  model.learn(symbol)
+  if @range < min_range {
+    @bytes.put_be32(u32(@low >> 32))
+    @low = @low <<% 32
+    @range <<= 32
+  }
+}
+
+inline fn Writer.raise_low(edit self, amount: u64) {
+  @low = @low +% amount
+  if @low < amount { carry(edit @bytes) }
+}
+
+// Adds 1 to the number that has been written so far.
+fn carry(edit bytes: [u8]) {
+  for at in reverse 0..bytes.size {
+    bytes[at] = bytes[at] +% 1
+    if bytes[at] != 0 { return }
+  }
+}
+
+// Ends the stream with a fraction that's in the range and whose last word is zero, and omits that.
+pub fn Writer.finish(take self) -> List<u8> {
+  var writer = self
+  writer.raise_low(min_range - 1)
+  writer.bytes.put_be32(u32(writer.low >> 32))
+  writer.bytes
+}
+
+// `offset` is how far the stream's fraction is above the low end of the range.
+pub type Reader { bytes: [u8], at: Size, offset: u64, range: u64 }
+
+pub fn Reader.new(bytes: [u8]) -> Reader fails BadStream {
+  offset = (word_at(bytes, 0) << 32) | word_at(bytes, 4)
+  Reader { bytes, at: 8, offset, range: u64.max_value() }
+}
+
+inline fn word_at(bytes: [u8], at: Size) -> u64 fails BadStream {
+  if bytes.be32(at) is some(word) { return word }
+  if at != bytes.size { fail BadStream {} }
+  0
+}
+
+pub inline fn Reader.next_symbol(edit self, edit model: Model) -> Symbol fails BadStream {
+  symbol = @narrow(edit model)
+  @refill()
+  symbol
+}
+
+pub inline fn Reader.next_code(edit self, edit model: Model) -> Code fails BadStream {
+  symbol = @narrow(edit model)
+  var code = first_codes[symbol]
+  bits = plain_bits[symbol]
+  if bits > 0 {
+    @range >>= bits
+    place = @offset / @range
+    if place >> bits != 0 { fail BadStream {} }
+    @offset -= place * @range
+    code += u8(place)
+  }
+
+  @refill()
+  code
+}
+
+// Finds the symbol whose shares hold the stream's fraction, and narrows the range to them.
+inline fn Reader.narrow(edit self, edit model: Model) -> Symbol fails BadStream {
+  share = @range >> share_bits
+  found = @offset / share
+  if found >= all_shares { fail BadStream {} }
+
+  symbol = model.symbol_at(u16(found))
+  start = model.starts[symbol]
+  @offset -= share * u64(start)
+  @range = share * u64(model.starts[symbol + 1] - start)
+  model.learn(symbol)
+  symbol
+}
+
+inline fn Reader.refill(edit self) fails BadStream {
+  if @range < min_range {
+    @offset = (@offset << 32) | word_at(@bytes, @at)
+    @range <<= 32
+    @at += 4
+  }
+}
+
+// Fails if the stream has bytes that weren't needed.
+pub fn Reader.finish(self) fails BadStream {
+  if @at != @bytes.size + 4 { fail BadStream {} }
+}
