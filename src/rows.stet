@@ -1,0 +1,19 @@
+// The row that's being coded and the one above it, with three bytes for each pixel.
+
+// Each row has a pixel of zeros at both ends, so that every pixel has all of its neighbors. The
+// byte at `at` in a picture's row is at `at + margin` here.
+pub const margin = 3
+
+pub data Rows { above: List<u8>, current: List<u8> }
+
+// The first row has zeros above it.
+pub fn Rows.new(width: Size) -> Rows {
+  blank = List.filled(3 * width + 2 * margin, u8(0))
+  Rows { above: blank, current: blank }
+}
+
+// Moves down a row. The caller has to fill all of the new one.
+pub fn Rows.advance(edit self) { swap(edit @above, edit @current) }
+
+// Returns the current row without its margins.
+pub fn Rows.row(self) -> edit [u8] { @current[margin..@current.size - margin] }
