@@ -4,6 +4,9 @@ import ./predictors { Predictor }
 // Tiles are squares of this many pixels, and are cut short at the right and bottom edges.
 pub const side = 16
 
+// Returns how many tiles cover this many pixels.
+pub fn count(pixels: Size) -> Size { pixels.ceil_div(side) }
+
 // How a tile's errors are written.
 pub type Form =
   | exact     // They're all zero, so nothing is written.
