@@ -37,6 +37,9 @@ fn group_of_each_code() -> [u8; 256] {
 const share_bits = 15
 const all_shares = 1 << share_bits
 
+// A symbol never gets the last 15 shares, so it takes at least 0.00066 bits.
+pub const max_symbols_per_byte = 12_200
+
 // How likely each symbol is. Symbol s has the shares from starts[s] up to starts[s + 1], and always
 // has at least one.
 pub type Model { starts: [u16; 17], seen: u8 }

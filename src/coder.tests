@@ -57,7 +57,7 @@ test "every symbol keeps a share, whatever the model has seen" (runs: List<(Symb
 }
 
 test "the size is close to the entropy" {
-  expect written(List.filled(80_000, u8(0))).size <= 16
+  expect 80_000 / max_symbols_per_byte < written(List.filled(80_000, u8(0))).size <= 16
 
   // One code in ten is 1, which is 0.469 bits a code, or 4,690 bytes.
   var rng = random.new(1)

@@ -1,0 +1,99 @@
+// Makes a difference file from two pictures, and gets the finished one back from it.
+import parallel
+import ./bands { Source }
+import ./coder
+import ./colors { Adjustment, Painter }
+import ./container { Contents }
+import ./crop { Crop }
+import ./picture
+import ./tiles
+
+// Why an input can't be used.
+pub type Refusal =
+  | bad_original(picture.Problem)
+  | bad_finished(picture.Problem)
+  | not_a_difference
+  | damaged
+  | wrong_original
+
+// Returns the difference file, given the files of the two pictures.
+pub fn pack(original_file: [u8], finished_file: [u8]) -> List<u8> fails Refusal {
+  file = encode(original_file, finished_file)
+
+  // The finished picture may be deleted once it's packed, so a bug mustn't get as far as a file.
+  restored = unpack(original_file, file) catch _ { panic("the new difference can't be unpacked") }
+  if restored != finished_file {
+    panic("the new difference doesn't give the finished picture")
+  }
+
+  file
+}
+
+fn encode(original_file: [u8], finished_file: [u8]) -> List<u8> fails Refusal {
+  original = picture.parse(original_file) catch problem { fail :bad_original(problem) }
+  finished = picture.parse(finished_file) catch problem { fail :bad_finished(problem) }
+  corner = Crop { x: 0, y: 0 }
+  crop = if corner.fits(original, finished.width, finished.height) { some(corner) } else { none }
+  adjustment = Adjustment.unchanged()
+
+  source = Source { original, crop, painter: Painter.new(adjustment) }
+  band_size = 3 * finished.width * bands.height
+  streams = parallel.filled_by(finished.height.ceil_div(bands.height), band => {
+    pixels = finished.pixels.chunk_up_to(band, band_size)
+    bands.encode(source, finished.width, band * bands.height, pixels)
+  })
+
+  checksums = parallel.map([original_file, finished_file], file => container.checksum(file))
+  Contents {
+    original_checksum: checksums[0],
+    finished_checksum: checksums[1],
+    header: finished.header,
+    crop,
+    colors: adjustment.encode(),
+    bands: streams.map(stream => stream[..]),
+  }.to_file()
+}
+
+// Returns the finished picture's file.
+pub fn unpack(original_file: [u8], file: [u8]) -> List<u8> fails Refusal {
+  contents = container.parse(file) catch problem {
+    fail match problem {
+      :not_a_difference => Refusal.not_a_difference
+      :damaged => Refusal.damaged
+    }
+  }
+
+  if container.checksum(original_file) != contents.original_checksum { fail :wrong_original }
+  finished_file = decode(original_file, contents) catch _ { fail :damaged }
+  if container.checksum(finished_file) != contents.finished_checksum { fail :damaged }
+  finished_file
+}
+
+// The contents have a good checksum, but may be forged. Any failure here means that they are.
+fn decode(original_file: [u8], contents: Contents) -> List<u8> {
+  original = picture.parse(original_file)
+  picture.Header { width, height, size: header_size } = picture.parse_header(contents.header)
+  if header_size != contents.header.size { fail Refusal.damaged }
+  if contents.crop is some(crop) and not crop.fits(original, width, height) { fail Refusal.damaged }
+  if contents.bands.size != height.ceil_div(bands.height) { fail Refusal.damaged }
+
+  // A few forged bytes mustn't make us allocate a picture that they couldn't describe.
+  tile_count = tiles.count(width) * tiles.count(height)
+  if tile_count.ceil_div(coder.max_symbols_per_byte) > contents.bands.sum(stream => stream.size) {
+    fail Refusal.damaged
+  }
+
+  painter = Painter.new(Adjustment.decode(contents.colors))
+  source = Source { original, crop: contents.crop, painter }
+  var file = List.filled(header_size + 3 * width * height, u8(0))
+  file[..header_size].copy_from(contents.header)
+  bounds = List.filled_by(contents.bands.size + 1, band => {
+    header_size + 3 * width * min(band * bands.height, height)
+  })
+
+  _ = parallel.map_parts(edit file, bounds, (band, edit pixels) => {
+    bands.decode(source, width, band * bands.height, contents.bands[band], edit pixels)
+  })
+
+  file
+}

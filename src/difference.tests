@@ -1,0 +1,72 @@
+import random
+
+fn noisy_file(seed: u8, width: picture.Side, height: picture.Side) -> List<u8> {
+  var rng = random.new(seed)
+  picture.to_file(width, height, rng.bytes(3 * width * height))
+}
+
+type SmallSide = Int where 1 <= it <= 20
+
+test "any two pictures give the finished one back" (
+  seeds: (u8, u8),
+  before: (SmallSide, SmallSide),
+  after: (SmallSide, SmallSide),
+) {
+  original = noisy_file(seeds.0, before.0, before.1)
+  finished = noisy_file(seeds.1, after.0, after.1)
+  expect unpack(original, pack(original, finished)) == finished
+}
+
+test "a picture of several bands comes back" {
+  (original, finished) = (noisy_file(1, 3, 600), noisy_file(2, 2, each(256, 257, 513)))
+  expect unpack(original, pack(original, finished)) == finished
+}
+
+test "the finished picture's header comes back as it was" {
+  original = noisy_file(1, 2, 2)
+  finished = "P6\t# retouched by Ann\n01 1\r\n200 abc"
+  expect unpack(original, pack(original, finished)) == finished.bytes
+}
+
+test "an original that differs in any one byte is refused" {
+  original = noisy_file(1, 4, 4)
+  file = pack(original, noisy_file(2, 1, 1))
+  for at in 0..original.size {
+    var other = copy original
+    other[at] ^= 1
+    expect unpack(other, file) fails :wrong_original
+  }
+}
+
+test "the refusal says which input is at fault" {
+  good = noisy_file(1, 1, 1)
+  expect pack("GIF89a", good) fails :bad_original(:not_ppm)
+  expect pack(good, good[..good.size - 1]) fails :bad_finished(:too_few_pixels)
+  expect unpack(good, good) fails :not_a_difference
+  expect unpack(good, pack(good, good)[..40]) fails :damaged
+}
+
+// This mends the file's own checksum, so that the damage reaches the decoder.
+test "a forged difference is refused, or gives the right picture" (changes: List<(u16, u8)>) {
+  (original, finished) = (noisy_file(1, 20, 4), noisy_file(1, 18, 3))
+  var file = encode(original, finished)
+  end = file.size - 8
+  for (place, byte) in changes { file[Int(place) % end] = byte }
+  file.store_le64(end, container.checksum(file[..end]))
+  restored = unpack(original, file) catch _ { return }
+  expect restored == finished
+}
+
+test "forged sizes are refused before they're used" {
+  original = noisy_file(1, 4, 4)
+  file = pack(original, original)
+  honest = container.parse(file)
+  forged = each(
+    Contents { ..honest, header: "P6 16777216 256 255\n", crop: none },
+    Contents { ..honest, header: "P6 4 4 255\n!" },
+    Contents { ..honest, crop: Crop { x: 1, y: 0 } },
+    Contents { ..honest, bands: honest.bands + honest.bands },
+    Contents { ..honest, finished_checksum: 0 },
+  )
+  expect unpack(original, forged.to_file()) fails :damaged
+}
