@@ -4,7 +4,7 @@ import ./bands { Source }
 import ./coder
 import ./colors { Adjustment, Painter }
 import ./container { Contents }
-import ./crop { Crop }
+import ./locate
 import ./picture
 import ./tiles
 
@@ -32,8 +32,7 @@ pub fn pack(original_file: [u8], finished_file: [u8]) -> List<u8> fails Refusal 
 fn encode(original_file: [u8], finished_file: [u8]) -> List<u8> fails Refusal {
   original = picture.parse(original_file) catch problem { fail :bad_original(problem) }
   finished = picture.parse(finished_file) catch problem { fail :bad_finished(problem) }
-  corner = Crop { x: 0, y: 0 }
-  crop = if corner.fits(original, finished.width, finished.height) { some(corner) } else { none }
+  crop = locate.find_crop(original, finished)
   adjustment = Adjustment.unchanged()
 
   source = Source { original, crop, painter: Painter.new(adjustment) }

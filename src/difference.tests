@@ -1,4 +1,5 @@
 import random
+import ./crop { Crop }
 
 fn noisy_file(seed: u8, width: picture.Side, height: picture.Side) -> List<u8> {
   var rng = random.new(seed)

@@ -1,0 +1,43 @@
+import random
+import /tools/studio/sitting { Look, Order }
+
+fn crop_found(original_file: [u8], order: Order) -> Crop? {
+  original = picture.parse(original_file)
+  finished_file = sitting.finish(original, order)
+  find_crop(original, picture.parse(finished_file))
+}
+
+test "a crop is found under any look, with retouching and a new backdrop" {
+  original_file = sitting.photograph(120, 180)
+  for look in Look.all {
+    (x, y) = (7 * Int(look) + 1, 19 - 3 * Int(look))
+    order = Order { x, y, width: 85, height: 120, look, heals_spots: true, has_new_backdrop: true }
+    expect crop_found(original_file, order) == Crop { x, y }
+  }
+}
+
+test "a crop is found in each corner" {
+  original_file = sitting.photograph(101, 111)
+  (x, y) = (each(0, 20), each(0, 30))
+  expect crop_found(original_file, Order { x, y, width: 81, height: 81 }) == Crop { x, y }
+}
+
+type Offset = Int where 0 <= it <= 12
+
+test "a small crop of pure noise is found" (seed: u8, x: Offset, y: Offset, extra: Offset) {
+  var rng = random.new(seed)
+  original_file = picture.to_file(36, 24, rng.bytes(3 * 36 * 24))
+  order = Order { x, y, width: 12 + extra, height: 12, look: :contrast }
+  expect crop_found(original_file, order) == Crop { x, y }
+}
+
+test "a picture that doesn't fit has no crop, and a blank one gets some crop that fits" {
+  pixels = List.filled(3 * 90 * 90, u8(128))
+  blank = Picture { width: 90, height: 90, header: [], pixels }
+  wide = Picture { width: 91, height: 1, header: [], pixels: pixels[..3 * 91] }
+  expect find_crop(blank, wide) is none and find_crop(wide, blank) is none
+
+  side = each(1, 4, 5, 81)
+  part = Picture { width: side, height: side, header: [], pixels: pixels[..3 * side * side] }
+  expect find_crop(blank, part) is some(crop) and crop.fits(blank, side, side)
+}
