@@ -4,7 +4,9 @@ import ./bands { Source }
 import ./coder
 import ./colors { Adjustment, Painter }
 import ./container { Contents }
+import ./learn
 import ./locate
+import ./pairs
 import ./picture
 import ./tiles
 
@@ -33,7 +35,8 @@ fn encode(original_file: [u8], finished_file: [u8]) -> List<u8> fails Refusal {
   original = picture.parse(original_file) catch problem { fail :bad_original(problem) }
   finished = picture.parse(finished_file) catch problem { fail :bad_finished(problem) }
   crop = locate.find_crop(original, finished)
-  adjustment = Adjustment.unchanged()
+  same_pixels = if crop is some(found) { pairs.collect(original, found, finished) } else { [] }
+  adjustment = learn.adjustment(same_pixels, finished.width * finished.height)
 
   source = Source { original, crop, painter: Painter.new(adjustment) }
   band_size = 3 * finished.width * bands.height

@@ -1,0 +1,57 @@
+import arrays
+import random
+
+// Returns random pixels from a band around gray, as a photograph's are, with what they become.
+fn pairs_under(count: Size, edit_pixel: fn([Int; 3]) -> [Int; 3]) -> List<Pair> {
+  var rng = random.new(1)
+  List.filled_by(count, _ => {
+    gray = rng.between(30, 225)
+    pixel = [gray + rng.between(-30, 30), gray + rng.between(-15, 15), gray + rng.between(-30, 30)]
+    Pair {
+      original: arrays.map(pixel, sample => u8(sample)),
+      finished: arrays.map(edit_pixel(pixel), sample => u8(sample.clamp(0, 255))),
+    }
+  })
+}
+
+// Returns how many samples in each thousand the learned adjustment gets wrong.
+fn misses_per_thousand(learned: Adjustment, pairs: [Pair]) -> Int {
+  painter = Painter.new(learned)
+  var misses = 0, painted = [u8(0); 3]
+  for pair in pairs {
+    painter.paint(pair.original, edit painted)
+    for channel in 0..3 { misses += Int(painted[channel] != pair.finished[channel]) }
+  }
+
+  (1000 * misses).ceil_div(3 * pairs.size)
+}
+
+const large_picture = 1_000_000
+
+test "unchanged colors, or no pairs at all, need no adjustment" {
+  expect adjustment(pairs_under(500, pixel => pixel), large_picture) == Adjustment.unchanged()
+  expect adjustment([], large_picture) == Adjustment.unchanged()
+}
+
+test "any curves are learned exactly, even ones that turn back" {
+  pairs = pairs_under(3000, p => [p[0] * p[0] / 230, p[1] + 9, (p[2] - 128).abs()])
+  expect misses_per_thousand(adjustment(pairs, large_picture), pairs) == 0
+}
+
+test "retouched pixels don't bend a table" {
+  clean = pairs_under(2000, p => [p[0] * 9 / 10, p[1], p[2] + 20])
+  whitened = clean.map(pair => Pair { ..pair, finished: [255, 255, 255] })
+  expect misses_per_thousand(adjustment(clean + whitened + clean, large_picture), clean) == 0
+}
+
+test "a table isn't stored if it would cost more than it saves" {
+  pairs = pairs_under(16, p => [p[0] * p[0] / 230, p[1], p[2]])
+  expect adjustment(pairs, 16) == Adjustment.unchanged()
+}
+
+test "a gap in a table is filled with a straight line" {
+  var entries = List<Int?>.filled(256, none)
+  (entries[10], entries[14]) = (20, 10)
+  expect [0, 5, 10, 11, 13, 14, 255].map(sample => seen_or_between(entries, sample))
+    == [0, 10, 20, 18, 13, 10, 255]
+}

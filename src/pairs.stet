@@ -1,0 +1,67 @@
+// Collects the pixels that the colors are learned from. A replaced backdrop can be most of a
+// picture, so they come only from patches where both pictures show the same fine detail.
+import parallel
+import ./crop { Crop }
+import ./picture { Picture }
+
+// The same pixel in both pictures.
+pub data Pair { original: [u8; 3], finished: [u8; 3] }
+
+// A patch is a square of this many pixels.
+const side = 4
+
+// A large picture's patches are spaced out, so that there are about this many.
+const wanted_patches = 1 << 15
+
+pub fn collect(original: Picture, crop: Crop, finished: Picture) -> List<Pair> {
+  spacing = max((finished.width * finished.height / wanted_patches).isqrt(), side)
+  (across, down) = (finished.width - side + spacing, finished.height - side + spacing)
+  parallel
+    .filled_by(down / spacing, row => {
+      var pairs = List<Pair>()
+      for column in 0..across / spacing {
+        patch = patch_at(original, crop, finished, column * spacing, row * spacing)
+        if shows_same_detail(patch) { pairs.extend(patch) }
+      }
+
+      pairs
+    })
+    .flatten()
+}
+
+type Patch = [Pair; side * side]
+
+fn patch_at(original: Picture, crop: Crop, finished: Picture, x: Int, y: Int) -> Patch {
+  var patch = [Pair { original: [0; 3], finished: [0; 3] }; side * side]
+  for row in 0..side {
+    before = original.span(crop.x + x, crop.y + y + row, side)
+    after = finished.span(x, y + row, side)
+    for column in 0..side {
+      patch[row * side + column].original.copy_from(before.chunk(column, 3))
+      patch[row * side + column].finished.copy_from(after.chunk(column, 3))
+    }
+  }
+
+  patch
+}
+
+// Whether the changes in brightness from pixel to pixel have a correlation above 0.7.
+fn shows_same_detail(patch: Patch) -> Bool {
+  var products = 0, original_squares = 0, finished_squares = 0
+  for line in 0..side {
+    for step in 1..side {
+      (along, down) = (line * side + step, step * side + line)
+      for (from, to) in [(along - 1, along), (down - side, down)] {
+        before = brightness(patch[to].original) - brightness(patch[from].original)
+        after = brightness(patch[to].finished) - brightness(patch[from].finished)
+        products += before * after
+        original_squares += before * before
+        finished_squares += after * after
+      }
+    }
+  }
+
+  products > 0 and 2 * products * products > original_squares * finished_squares
+}
+
+fn brightness(pixel: [u8; 3]) -> Int { Int(pixel[0]) + 2 * Int(pixel[1]) + Int(pixel[2]) }

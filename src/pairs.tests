@@ -1,0 +1,25 @@
+import random
+
+test "pairs come from what was kept, and not from what was replaced" {
+  var rng = random.new(1)
+  original = Picture { width: 20, height: 10, header: [], pixels: rng.bytes(3 * 20 * 10) }
+
+  // The left half is the original at half its brightness, and the right half is new.
+  var pixels = List<u8>()
+  for y in 0..8 {
+    pixels.append(original.span(3, 1 + y, 8).map(sample => sample / 2))
+    pixels.append(rng.bytes(3 * 8))
+  }
+
+  pairs =
+    collect(original, Crop { x: 3, y: 1 }, Picture { width: 16, height: 8, header: [], pixels })
+  expect pairs.size == 8 * 8
+  for pair in pairs {
+    expect pair.finished[..] == pair.original.map(sample => sample / 2)
+  }
+}
+
+test "a picture that's smaller than a patch gives no pairs" {
+  tiny = Picture { width: 3, height: 1, header: [], pixels: "abcdefghi" }
+  expect collect(tiny, Crop { x: 0, y: 0 }, tiny).is_empty()
+}
