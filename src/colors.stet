@@ -5,15 +5,18 @@
 // curve that was applied before a change of saturation, after it, or both.
 import ./coder
 
-// Tones and levels are in 64ths of a sample value, and the mix is in 4096ths.
-pub const tone_unit = 64
-pub const mix_unit = 4096
+// Tones and levels are in 128ths of a sample value, and the mix is in 8192ths. Anything coarser
+// would get the rounding of one sample in a hundred wrong, and that would cost more than
+// retouching.
+pub const tone_unit = 128
+pub const mix_unit = 8192
 
-// A mix can overshoot the samples' range, so levels run from -128 to 384 and are clipped there.
-pub const black_level = 128 * tone_unit
-pub const level_count = 512 * tone_unit
+// They're measured from middle gray, so a mix has room to overshoot both black and white.
+pub const middle_gray = 128
+pub const lowest_level = -32768
+pub const level_count = 65536
 
-pub type Level = Int where 0 <= it < level_count
+pub fn tone_of(sample: Int) -> i16 { i16((sample - middle_gray) * tone_unit) }
 
 pub data Adjustment {
   tones: [[i16; 256]; 3],  // tones[channel][sample]
@@ -23,10 +26,8 @@ pub data Adjustment {
 
 pub fn Adjustment.unchanged() -> Adjustment {
   var tones = [i16(0); 256], steps = [i16(0); 255]
-  for sample in 0..256 { tones[sample] = i16(sample * tone_unit) }
-  for sample in 0..255 {
-    steps[sample] = i16(black_level + sample * tone_unit + tone_unit / 2)
-  }
+  for sample in 0..256 { tones[sample] = tone_of(sample) }
+  for sample in 0..255 { steps[sample] = tone_of(sample) + tone_unit / 2 }
 
   Adjustment {
     tones: [tones; 3],
@@ -35,14 +36,14 @@ pub fn Adjustment.unchanged() -> Adjustment {
   }
 }
 
-pub inline fn Adjustment.levels(self, red: u8, green: u8, blue: u8) -> [Level; 3] {
+pub inline fn Adjustment.levels(self, red: u8, green: u8, blue: u8) -> [i16; 3] {
   tones = [Int(@tones[0][Int(red)]), Int(@tones[1][Int(green)]), Int(@tones[2][Int(blue)])]
   [mixed(@mix[0], tones), mixed(@mix[1], tones), mixed(@mix[2], tones)]
 }
 
-inline fn mixed(weights: [i16; 3], tones: [Int; 3]) -> Level {
+inline fn mixed(weights: [i16; 3], tones: [Int; 3]) -> i16 {
   total = Int(weights[0]) * tones[0] + Int(weights[1]) * tones[1] + Int(weights[2]) * tones[2]
-  ((total + black_level * mix_unit).floor_div(mix_unit)).clamp(0, level_count - 1)
+  i16(total.floor_div(mix_unit).clamp(lowest_level, lowest_level + level_count - 1))
 }
 
 // An adjustment that's ready to apply, with the sample of every level worked out.
@@ -53,7 +54,7 @@ pub fn Painter.new(adjustment: Adjustment) -> Painter {
   for channel in 0..3 {
     var end = level_count
     for below, step in reverse adjustment.steps[channel].sorted() {
-      start = max(Int(step), 0)
+      start = Int(step) - lowest_level
       samples[channel][start..end].fill(u8(below + 1))
       end = start
     }
@@ -69,7 +70,9 @@ pub fn Painter.paint(self, original: [u8], edit predicted: [u8]) {
   for pixel in 0..original.size / 3 {
     at = 3 * pixel
     levels = @adjustment.levels(original[at], original[at + 1], original[at + 2])
-    for channel in 0..3 { predicted[at + channel] = @samples[channel][levels[channel]] }
+    for channel in 0..3 {
+      predicted[at + channel] = @samples[channel][Int(levels[channel]) - lowest_level]
+    }
   }
 }
 

@@ -26,9 +26,9 @@ test "the unchanged adjustment changes no sample, and is small" {
 }
 
 test "a mix rounds and clips" {
-  mix: [[i16; 3]; 3] = [[2048, 2048, 0], [0, 8192, 0], [0, -4096, 4096]]
+  mix: [[i16; 3]; 3] = [[4096, 4096, 0], [0, 16384, 0], [0, -8192, 8192]]
   adjustment = Adjustment { ..Adjustment.unchanged(), mix }
-  expect painted(adjustment, [10, 21, 30, 0, 200, 10]) == [16, 42, 9, 100, 255, 0]
+  expect painted(adjustment, [10, 21, 30, 0, 200, 10]) == [16, 0, 137, 100, 255, 0]
 }
 
 test "painting agrees with a plain version" (seed: u16, pixel: [u8; 3]) {
@@ -39,7 +39,7 @@ test "painting agrees with a plain version" (seed: u16, pixel: [u8; 3]) {
       total += Int(adjustment.mix[channel][from]) * Int(adjustment.tones[from][Int(pixel[from])])
     }
 
-    level = (total.floor_div(4096) + 8192).clamp(0, 32767)
+    level = total.floor_div(8192).clamp(-32768, 32767)
     expect Int(sample) == adjustment.steps[channel].count(step => step <= level)
   }
 }

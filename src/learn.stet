@@ -1,7 +1,7 @@
 // Learns the color adjustment from pairs of pixels. It fits several, and keeps the one that should
 // make the smallest file. A poor fit only costs bytes, since every error is stored.
 import parallel
-import ./colors { Adjustment, Painter, tone_unit }
+import ./colors { Adjustment, Painter }
 import ./pairs { Pair }
 
 // `pixel_count` is the size of the picture that the pairs stand for.
@@ -45,7 +45,7 @@ fn tone_tables(pairs: [Pair]) -> Adjustment {
 
     medians = counts.chunks(256).map(outcomes => median(outcomes))
     for sample in 0..256 {
-      tones[sample] = i16(tone_unit * seen_or_between(medians, sample))
+      tones[sample] = colors.tone_of(seen_or_between(medians, sample))
     }
   })
 
