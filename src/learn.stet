@@ -2,15 +2,82 @@
 // make the smallest file. A poor fit only costs bytes, since every error is stored.
 import parallel
 import ./colors { Adjustment, Painter }
+import ./fit { Fit, Stiffness }
 import ./pairs { Pair }
 
 // `pixel_count` is the size of the picture that the pairs stand for.
 pub fn adjustment(pairs: [Pair], pixel_count: Size) -> Adjustment {
   if pairs.is_empty() { return Adjustment.unchanged() }
 
-  candidates = [Adjustment.unchanged(), tone_tables(pairs)]
-  sizes = parallel.map(candidates, candidate => estimated_bytes(candidate, pairs, pixel_count))
-  candidates[sizes.find_min_by(size => size) else panic("there's always a candidate")]
+  unmixed = cheaper(
+    Candidate.of(Adjustment.unchanged(), pairs, pixel_count),
+    Candidate.of(tone_tables(pairs), pairs, pixel_count),
+  )
+  if unmixed.bytes < worth_a_mix { return unmixed.adjustment }
+
+  fits = parallel.map(Shape.all, shape => close_fit(pairs, shape))
+  close = parallel.map(fits, fit => Candidate.of(fit.rounded(pairs), pairs, pixel_count))
+  best = close.find_min_by(candidate => candidate.bytes) else panic("there's a fit for each shape")
+  if unmixed.bytes <= close[best].bytes { return unmixed.adjustment }
+
+  exact = exact_fit(fits[best], pairs, Shape.all[best]).rounded(pairs)
+  cheaper(close[best], Candidate.of(exact, pairs, pixel_count)).adjustment
+}
+
+// A mix's tables take up to this many bytes, so there's no point in fitting one to save less.
+const worth_a_mix = 1500.0
+
+// An adjustment, and the size of file that it should give.
+data Candidate { adjustment: Adjustment, bytes: F64 }
+
+fn Candidate.of(take adjustment: Adjustment, pairs: [Pair], pixel_count: Size) -> Candidate {
+  Candidate { adjustment, bytes: estimated_bytes(adjustment, pairs, pixel_count) }
+}
+
+fn cheaper(take first: Candidate, take second: Candidate) -> Candidate {
+  if second.bytes < first.bytes { second } else { first }
+}
+
+// Where an adjustment may have curves. The first has fewer unknowns, so it's the more precise
+// whenever it's enough.
+type Shape = after_mix | both_sides
+
+// A table that's this stiff stays straight.
+const rigid = 1e3
+
+fn Shape.stiffness(self, amount: F64) -> Stiffness {
+  Stiffness { tones: if self is :after_mix { rigid } else { amount }, curves: amount }
+}
+
+// Starts with the mix alone, and then lets the tables bend more and more.
+fn close_fit(pairs: [Pair], shape: Shape) -> Fit {
+  count = min(pairs.size, 20_000)
+  few = List.filled_by(count, at => pairs[at * pairs.size / count])
+  var fit = Fit.unchanged()
+  for amount in [rigid, rigid, 3.0, 0.3, 0.03, 0.01, 0.003, 0.001, 0.001, 0.001] {
+    fit.improve(few, fit.aim_close(few), shape.stiffness(amount))
+  }
+
+  fit
+}
+
+// Goes on until the fit rounds as the editor did, if the editor's arithmetic has this shape.
+fn exact_fit(take close: Fit, pairs: [Pair], shape: Shape) -> Fit {
+  var fit = close
+  if shape is :both_sides {
+    for _ in 0..2 {
+      fit.improve_each_tone(pairs, fit.aim_close(pairs))
+      fit.improve(pairs, fit.aim_close(pairs), Stiffness { tones: 1e-6, curves: 0.003 })
+    }
+  }
+
+  for margin in [0.1, 0.05, 0.05, 0.02, 0.02, 0.01, 0.01, 0.005] {
+    aim = fit.aim_exact(pairs, margin)
+    if shape is :both_sides { fit.improve_each_tone(pairs, aim) }
+    fit.improve(pairs, aim, Stiffness { ..shape.stiffness(1e-7), curves: 1e-4 * margin })
+  }
+
+  fit
 }
 
 // Adds the adjustment's own size to the entropy of its misses over the whole picture.

@@ -44,6 +44,42 @@ test "retouched pixels don't bend a table" {
   expect misses_per_thousand(adjustment(clean + whitened + clean, large_picture), clean) == 0
 }
 
+fn curved(pixel: [Int; 3]) -> [Int; 3] {
+  arrays.map(pixel, sample => sample + sample * (255 - sample) / 500)
+}
+
+fn saturated(p: [Int; 3]) -> [Int; 3] {
+  gray = 77 * p[0] + 150 * p[1] + 29 * p[2]
+  arrays.map(p, sample => (1333 * 256 * sample - 333 * gray + 128_000) / 256_000)
+}
+
+// Tables alone get over half of each of these wrong.
+test "a mix is learned, with a curve on either side of it" {
+  set_time_limit(120s)
+  (has_curve_before, has_curve_after) = each((false, false), (false, true), (true, false))
+  pairs = pairs_under(6000, pixel => {
+    mixed = saturated(if has_curve_before { curved(pixel) } else { pixel })
+    if has_curve_after { curved(mixed) } else { mixed }
+  })
+
+  expect misses_per_thousand(adjustment(pairs, large_picture), pairs) <= 30
+}
+
+test "black and white is learned, though a tenth of the pairs are retouched" {
+  set_time_limit(120s)
+  clean = pairs_under(4000, p => [(77 * p[0] + 150 * p[1] + 29 * p[2] + 128) / 256; 3])
+  retouched = clean[..400].map(pair => Pair { ..pair, finished: [200, 150, 120] })
+  expect misses_per_thousand(adjustment(clean + retouched, large_picture), clean) <= 10
+}
+
+// Few pairs, equal pairs and clipped pairs all leave the equations nearly or wholly open.
+test "any pairs give an adjustment that's no worse than none" (pairs: List<Pair>) {
+  set_time_limit(120s)
+  if pairs.is_empty() { return }
+  expect estimated_bytes(adjustment(pairs, large_picture), pairs, large_picture)
+    <= estimated_bytes(Adjustment.unchanged(), pairs, large_picture)
+}
+
 test "a table isn't stored if it would cost more than it saves" {
   pairs = pairs_under(16, p => [p[0] * p[0] / 230, p[1], p[2]])
   expect adjustment(pairs, 16) == Adjustment.unchanged()

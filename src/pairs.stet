@@ -11,7 +11,7 @@ pub data Pair { original: [u8; 3], finished: [u8; 3] }
 const side = 4
 
 // A large picture's patches are spaced out, so that there are about this many.
-const wanted_patches = 1 << 15
+const wanted_patches = 1 << 14
 
 pub fn collect(original: Picture, crop: Crop, finished: Picture) -> List<Pair> {
   spacing = max((finished.width * finished.height / wanted_patches).isqrt(), side)
