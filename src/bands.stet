@@ -73,33 +73,42 @@ pub fn encode(source: Source, width: Side, top: Size, pixels: [u8]) -> List<u8> 
   writer.finish()
 }
 
-// Decodes the band that starts at row `top` into `pixels`, and returns its tiles' modes.
-pub fn decode(source: Source, width: Side, top: Size, stream: [u8], edit pixels: [u8]) -> List<Mode>
+// A decoded tile, and what its mode and errors took up, in `coder.parts_per_byte`ths of a byte.
+pub data Tile { mode: Mode, spent: Int }
+
+// Decodes the band that starts at row `top` into `pixels`, and returns its tiles, row by row.
+pub fn decode(source: Source, width: Side, top: Size, stream: [u8], edit pixels: [u8]) -> List<Tile>
     fails coder.BadStream {
   stride = 3 * width
   columns = tiles.count(width)
   var reader = Reader.new(stream), history = History.new(width), contexts = Contexts.new(width)
   var painted = List.filled(stride, u8(0)), errors = [u8(0); tile_bytes]
-  var modes = List<Mode>()
+  var decoded = List<Tile>()
   for y in 0..pixels.size / stride {
     if y % tiles.side == 0 {
-      for _ in 0..columns { modes.push(contexts.next_mode(edit reader)) }
+      for _ in 0..columns {
+        before = reader.position()
+        mode = contexts.next_mode(edit reader)
+        if mode.predictor is :original and source.crop is none { fail coder.BadStream {} }
+        decoded.push(Tile { mode, spent: reader.position() - before })
+      }
     }
 
     source.paint_row(top + y, edit painted)
     history.next_row()
     contexts.next_row()
-    for column, mode in modes.last_items(columns) {
-      if mode.predictor is :original and source.crop is none { fail coder.BadStream {} }
+    for column, edit tile in decoded.last_items(columns) {
       start = column * tile_bytes
       size = min(tile_bytes, stride - start)
-      contexts.next_errors(edit reader, mode, start, edit errors[..size])
-      history.rebuild(mode.predictor, start, painted[start..start + size], errors[..size])
+      before = reader.position()
+      contexts.next_errors(edit reader, tile.mode, start, edit errors[..size])
+      tile.spent += reader.position() - before
+      history.rebuild(tile.mode.predictor, start, painted[start..start + size], errors[..size])
     }
 
     pixels.chunk(y, stride).copy_from(history.row())
   }
 
   reader.finish()
-  modes
+  decoded
 }

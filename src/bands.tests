@@ -14,9 +14,13 @@ fn source_of(width: Side, rows: Side, pixels: [u8], crop: Crop?) -> Source {
 fn round_trip(source: Source, width: Side, top: Size, pixels: [u8]) -> (Size, List<Mode>) {
   stream = encode(source, width, top, pixels)
   var decoded = List.filled(pixels.size, u8(0))
-  modes = decode(source, width, top, stream, edit decoded)
+  found = decode(source, width, top, stream, edit decoded)
   expect decoded == pixels
-  (stream.size, modes)
+
+  // The tiles account for the whole stream, apart from the padding in its last word.
+  padding = stream.size * coder.parts_per_byte - found.sum(tile => tile.spent)
+  expect 0 <= padding <= 4 * coder.parts_per_byte
+  (stream.size, found.map(tile => tile.mode))
 }
 
 type SmallSide = Int where 1 <= it <= 35

@@ -197,6 +197,17 @@ inline fn Reader.refill(edit self) fails BadStream {
   }
 }
 
+// `Reader.position` counts in parts of a bit, and a byte has this many.
+pub const parts_per_byte = 8 * 256
+
+// Returns how much of the stream the symbols so far have used up. It takes the logarithm of the
+// range as a straight line between powers of two, so it's within a tenth of a bit.
+pub inline fn Reader.position(self) -> Int {
+  zeros = @range.leading_zeros()
+  fraction = Int((@range <<% zeros) >> 55) - 256
+  (@at - 8) * parts_per_byte + 256 * zeros + 255 - fraction
+}
+
 // Fails if the stream has bytes that weren't needed.
 pub fn Reader.finish(self) fails BadStream {
   if @at != @bytes.size + 4 { fail BadStream {} }

@@ -64,6 +64,19 @@ test "the size is close to the entropy" {
   expect written(List.filled_by(80_000, _ => u8(Int(rng.chance(0.1))))).size < 4800
 }
 
+test "the position only rises, and ends within the stream's last word" (codes: List<Code>) {
+  stream = written(codes)
+  var reader = Reader.new(stream), model = Model.new()
+  expect reader.position() == 0
+  for _ in codes {
+    before = reader.position()
+    _ = reader.next_code(edit model)
+    expect reader.position() >= before
+  }
+
+  expect 0 <= stream.size * parts_per_byte - reader.position() <= 4 * parts_per_byte
+}
+
 test "a stream that's too short or too long is refused" {
   var rng = random.new(2)
   stream = written(rng.bytes(100))

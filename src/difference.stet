@@ -5,6 +5,7 @@ import ./coder
 import ./colors { Adjustment, Painter }
 import ./container { Contents }
 import ./learn
+import ./ledger { Ledger }
 import ./locate
 import ./pairs
 import ./picture
@@ -18,17 +19,20 @@ pub type Refusal =
   | damaged
   | wrong_original
 
-// Returns the difference file, given the files of the two pictures.
-pub fn pack(original_file: [u8], finished_file: [u8]) -> List<u8> fails Refusal {
+pub data Packed { file: List<u8>, ledger: Ledger }
+pub data Unpacked { finished_file: List<u8>, ledger: Ledger }
+
+// Makes the difference file, given the files of the two pictures.
+pub fn pack(original_file: [u8], finished_file: [u8]) -> Packed fails Refusal {
   file = encode(original_file, finished_file)
 
   // The finished picture may be deleted once it's packed, so a bug mustn't get as far as a file.
   restored = unpack(original_file, file) catch _ { panic("the new difference can't be unpacked") }
-  if restored != finished_file {
+  if restored.finished_file != finished_file {
     panic("the new difference doesn't give the finished picture")
   }
 
-  file
+  Packed { file, ledger: restored.ledger }
 }
 
 fn encode(original_file: [u8], finished_file: [u8]) -> List<u8> fails Refusal {
@@ -56,8 +60,7 @@ fn encode(original_file: [u8], finished_file: [u8]) -> List<u8> fails Refusal {
   }.to_file()
 }
 
-// Returns the finished picture's file.
-pub fn unpack(original_file: [u8], file: [u8]) -> List<u8> fails Refusal {
+pub fn unpack(original_file: [u8], file: [u8]) -> Unpacked fails Refusal {
   contents = container.parse(file) catch problem {
     fail match problem {
       :not_a_difference => Refusal.not_a_difference
@@ -66,13 +69,13 @@ pub fn unpack(original_file: [u8], file: [u8]) -> List<u8> fails Refusal {
   }
 
   if container.checksum(original_file) != contents.original_checksum { fail :wrong_original }
-  finished_file = decode(original_file, contents) catch _ { fail :damaged }
-  if container.checksum(finished_file) != contents.finished_checksum { fail :damaged }
-  finished_file
+  restored = decode(original_file, contents, file.size) catch _ { fail :damaged }
+  if container.checksum(restored.finished_file) != contents.finished_checksum { fail :damaged }
+  restored
 }
 
 // The contents have a good checksum, but may be forged. Any failure here means that they are.
-fn decode(original_file: [u8], contents: Contents) -> List<u8> {
+fn decode(original_file: [u8], contents: Contents, file_size: Size) -> Unpacked {
   original = picture.parse(original_file)
   picture.Header { width, height, size: header_size } = picture.parse_header(contents.header)
   if header_size != contents.header.size { fail Refusal.damaged }
@@ -93,9 +96,18 @@ fn decode(original_file: [u8], contents: Contents) -> List<u8> {
     header_size + 3 * width * min(band * bands.height, height)
   })
 
-  _ = parallel.map_parts(edit file, bounds, (band, edit pixels) => {
+  decoded = parallel.map_parts(edit file, bounds, (band, edit pixels) => {
     bands.decode(source, width, band * bands.height, contents.bands[band], edit pixels)
   })
 
-  file
+  ledger = Ledger {
+    width,
+    height,
+    crop: contents.crop,
+    file_size,
+    colors_size: contents.colors.size,
+    tiles: decoded.flatten(),
+  }
+
+  Unpacked { finished_file: file, ledger }
 }

@@ -6,6 +6,10 @@ fn noisy_file(seed: u8, width: picture.Side, height: picture.Side) -> List<u8> {
   picture.to_file(width, height, rng.bytes(3 * width * height))
 }
 
+fn round_trip(original: [u8], finished: [u8]) -> List<u8> {
+  unpack(original, pack(original, finished).file).finished_file
+}
+
 type SmallSide = Int where 1 <= it <= 20
 
 test "any two pictures give the finished one back" (
@@ -15,23 +19,23 @@ test "any two pictures give the finished one back" (
 ) {
   original = noisy_file(seeds.0, before.0, before.1)
   finished = noisy_file(seeds.1, after.0, after.1)
-  expect unpack(original, pack(original, finished)) == finished
+  expect round_trip(original, finished) == finished
 }
 
 test "a picture of several bands comes back" {
   (original, finished) = (noisy_file(1, 3, 600), noisy_file(2, 2, each(256, 257, 513)))
-  expect unpack(original, pack(original, finished)) == finished
+  expect round_trip(original, finished) == finished
 }
 
 test "the finished picture's header comes back as it was" {
   original = noisy_file(1, 2, 2)
   finished = "P6\t# retouched by Ann\n01 1\r\n200 abc"
-  expect unpack(original, pack(original, finished)) == finished.bytes
+  expect round_trip(original, finished) == finished.bytes
 }
 
 test "an original that differs in any one byte is refused" {
   original = noisy_file(1, 4, 4)
-  file = pack(original, noisy_file(2, 1, 1))
+  file = pack(original, noisy_file(2, 1, 1)).file
   for at in 0..original.size {
     var other = copy original
     other[at] ^= 1
@@ -44,7 +48,7 @@ test "the refusal says which input is at fault" {
   expect pack("GIF89a", good) fails :bad_original(:not_ppm)
   expect pack(good, good[..good.size - 1]) fails :bad_finished(:too_few_pixels)
   expect unpack(good, good) fails :not_a_difference
-  expect unpack(good, pack(good, good)[..40]) fails :damaged
+  expect unpack(good, pack(good, good).file[..40]) fails :damaged
 }
 
 // This mends the file's own checksum, so that the damage reaches the decoder.
@@ -55,12 +59,12 @@ test "a forged difference is refused, or gives the right picture" (changes: List
   for (place, byte) in changes { file[Int(place) % end] = byte }
   file.store_le64(end, container.checksum(file[..end]))
   restored = unpack(original, file) catch _ { return }
-  expect restored == finished
+  expect restored.finished_file == finished
 }
 
 test "forged sizes are refused before they're used" {
   original = noisy_file(1, 4, 4)
-  file = pack(original, original)
+  file = pack(original, original).file
   honest = container.parse(file)
   forged = each(
     Contents { ..honest, header: "P6 16777216 256 255\n", crop: none },
@@ -70,4 +74,15 @@ test "forged sizes are refused before they're used" {
     Contents { ..honest, finished_checksum: 0 },
   )
   expect unpack(original, forged.to_file()) fails :damaged
+}
+
+test "the framing is only the header, the checksums and a few bytes for each band" {
+  (original, finished) = (noisy_file(1, 20, 600), noisy_file(each(u8(1), 2), 20, 600))
+  packed = pack(original, finished)
+  totals = packed.ledger.totals()
+  expect totals.colors + totals.original + totals.neighbors + totals.framing == packed.file.size
+
+  // 28 fixed bytes, 15 for the PPM header and 3 for the crop. The colors and each of three bands
+  // have a size of 1 to 3 bytes, and a band has up to 4 of padding. Rounding down loses up to 2.
+  expect 46 + 4 <= totals.framing <= 46 + 4 * 3 + 3 * 4 + 2
 }

@@ -48,21 +48,22 @@ fn run(command: Command) fails Stop {
 fn pack(original: cli.File, finished: cli.File, options: Pack) fails Stop {
   keep_apart(options.out, original, finished)
   (original_file, finished_file) = (load(original), load(finished))
-  file = difference.pack(original_file, finished_file) catch refusal {
+  packed = difference.pack(original_file, finished_file) catch refusal {
     fail explain(refusal, original, finished)
   }
 
-  save(options.out, file)
+  save(options.out, packed.file)
+  print(packed.ledger.summary())
 }
 
 fn unpack(original: cli.File, packed: cli.File, options: Unpack) fails Stop {
   keep_apart(options.out, original, packed)
   (original_file, packed_file) = (load(original), load(packed))
-  file = difference.unpack(original_file, packed_file) catch refusal {
+  unpacked = difference.unpack(original_file, packed_file) catch refusal {
     fail explain(refusal, original, packed)
   }
 
-  save(options.out, file)
+  save(options.out, unpacked.finished_file)
 }
 
 // `other` is the input that isn't the original.
@@ -99,5 +100,11 @@ fn load(input: cli.File) -> List<u8> fails Stop {
 fn save(output: cli.File, bytes: [u8]) fails Stop {
   io.save(output.path(), bytes) catch e {
     fail Stop { exit_code: output_lost, message: e.unquoted() }
+  }
+}
+
+fn print(text: Str) fails Stop {
+  io.write_stdout(text) catch e {
+    fail Stop { exit_code: output_lost, message: "the report was lost: {e.unquoted()}" }
   }
 }

@@ -1,6 +1,6 @@
 // These tests run the real main on a simulated machine.
 import server/scenarios {
-  CommandResult, check_all_or_nothing, check_concurrent, read_file, run_command,
+  CommandResult, check_all_or_nothing, check_concurrent, read_file, read_file_bytes, run_command,
 }
 
 const original_file = "P6 3 2 255\nabcdefghijklmnopqr"
@@ -26,6 +26,15 @@ test "unpack gives back the file that was packed" with scenarios {
   with_sitting(() => {
     expect run_command("unpack original diff -o back") == CommandResult {}
     expect read_file("back") == finished_file
+  })
+}
+
+test "pack says where the bytes went" with scenarios {
+  with_sitting(() => {
+    report = run_command("pack original finished -o diff").stdout
+    size = (read_file_bytes("diff") else []).size
+    expect report.starts_with("The finished picture is 2 x 2, cropped at (0, 0).")
+    expect report.contains(" {size}  in all")
   })
 }
 

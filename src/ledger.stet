@@ -1,0 +1,58 @@
+// Accounts for the bytes of a difference file.
+import ./bands { Tile }
+import ./coder
+import ./crop { Crop }
+import ./picture { Side }
+import ./predictors { Predictor }
+
+// The decoder fills this in as it reads, so it's what was really spent and not an estimate.
+pub data Ledger {
+  width: Side,
+  height: Side,
+  crop: Crop?,
+  file_size: Size,
+  colors_size: Size,
+  tiles: List<Tile>,  // row by row
+}
+
+pub data Totals { colors: Int, original: Int, neighbors: Int, framing: Int }
+
+// The framing is whatever else the file has: its header, its checksums and the ends of its streams.
+pub fn Ledger.totals(self) -> Totals {
+  (original, neighbors) = (@bytes_of(:original), @bytes_of(:neighbors))
+  framing = @file_size - @colors_size - original - neighbors
+  Totals { colors: @colors_size, original, neighbors, framing }
+}
+
+fn Ledger.bytes_of(self, predictor: Predictor) -> Int {
+  @tiles.sum(tile => if tile.mode.predictor == predictor { tile.spent } else { 0 })
+    / coder.parts_per_byte
+}
+
+pub fn Ledger.summary(self) -> Text {
+  place = match @crop {
+    some(crop) => "cropped at ({crop.x}, {crop.y})"
+    none => "which doesn't fit inside the original"
+  }
+
+  totals = @totals()
+  share = 100.0 * F64(@file_size) / F64(3 * @width * @height)
+  lines = [
+    (totals.original, @describe_tiles(:original, "the original")),
+    (totals.neighbors, @describe_tiles(:neighbors, "neighboring pixels")),
+    (totals.colors, "tone tables and color mix"),
+    (totals.framing, "header, checksums and padding"),
+    (@file_size, "in all, {share.to_fixed(2)}% of the raw pixels"),
+  ]
+
+  var text = "The finished picture is {@width} x {@height}, {place}.\n\n{"bytes".pad_start(11)}\n"
+  for (bytes, use) in lines { text.add("{bytes.with_commas().pad_start(11)}  {use}\n") }
+  text
+}
+
+fn Ledger.describe_tiles(self, predictor: Predictor, source: Str) -> Text {
+  count = @tiles.count(tile => tile.mode.predictor == predictor)
+  exact = @tiles.count(tile => tile.mode.predictor == predictor and tile.mode.form is :exact)
+  noun = if count == 1 { "tile" } else { "tiles" }
+  "{count.with_commas()} {noun} predicted from {source} ({exact.with_commas()} exactly)"
+}
