@@ -2,13 +2,17 @@
 import cli
 import io
 import system
-import ./difference { Refusal }
+import ./byte_map
+import ./difference { Refusal, Unpacked }
+import ./ledger { Ledger }
+import ./picture
 
 // Stores a finished portrait as a small, exact difference from its original. Pictures are binary
 // PPM (P6) files.
 type Command =
-  | pack(original: cli.File, finished: cli.File, Pack)        // make a difference file
+  | pack(original: cli.File, finished: cli.File, Pack)  // make a difference file
   | unpack(original: cli.File, difference: cli.File, Unpack)  // get the finished picture back
+  | map(original: cli.File, difference: cli.File, Mapping)  // show where a difference's bytes went
 
 data Pack {
   out: cli.File,  // where to save the difference
@@ -18,9 +22,14 @@ data Unpack {
   out: cli.File,  // where to save the finished picture
 }
 
+data Mapping {
+  out: cli.File?,  // also save the map here, as a picture
+}
+
 Command is cli.Cli
 Pack is cli.Cli { out as "-o --out" }
 Unpack is cli.Cli { out as "-o --out" }
+Mapping is cli.Cli { out as "-o --out" }
 
 // Why a run ended early.
 data Stop { exit_code: u8, message: Text }
@@ -42,6 +51,7 @@ fn run(command: Command) fails Stop {
   match command {
     :pack(original, finished, options) => pack(original, finished, options)
     :unpack(original, packed, options) => unpack(original, packed, options)
+    :map(original, packed, options) => map(original, packed, options)
   }
 }
 
@@ -53,17 +63,33 @@ fn pack(original: cli.File, finished: cli.File, options: Pack) fails Stop {
   }
 
   save(options.out, packed.file)
-  print(packed.ledger.summary())
+  print_map(packed.ledger)
 }
 
 fn unpack(original: cli.File, packed: cli.File, options: Unpack) fails Stop {
   keep_apart(options.out, original, packed)
-  (original_file, packed_file) = (load(original), load(packed))
-  unpacked = difference.unpack(original_file, packed_file) catch refusal {
-    fail explain(refusal, original, packed)
+  save(options.out, restore(original, packed).finished_file)
+}
+
+fn map(original: cli.File, packed: cli.File, options: Mapping) fails Stop {
+  unpacked = restore(original, packed)
+  if options.out is some(out) {
+    keep_apart(out, original, packed)
+    finished = picture.parse(unpacked.finished_file) catch _ {
+      panic("an unpacked file is a picture")
+    }
+
+    save(out, byte_map.as_picture(unpacked.ledger, finished))
   }
 
-  save(options.out, unpacked.finished_file)
+  print_map(unpacked.ledger)
+}
+
+fn restore(original: cli.File, packed: cli.File) -> Unpacked fails Stop {
+  (original_file, packed_file) = (load(original), load(packed))
+  difference.unpack(original_file, packed_file) catch refusal {
+    fail explain(refusal, original, packed)
+  }
 }
 
 // `other` is the input that isn't the original.
@@ -103,8 +129,8 @@ fn save(output: cli.File, bytes: [u8]) fails Stop {
   }
 }
 
-fn print(text: Str) fails Stop {
-  io.write_stdout(text) catch e {
-    fail Stop { exit_code: output_lost, message: "the report was lost: {e.unquoted()}" }
+fn print_map(ledger: Ledger) fails Stop {
+  io.write_stdout("{ledger.summary()}\n{byte_map.as_text(ledger)}") catch e {
+    fail Stop { exit_code: output_lost, message: "the map wasn't printed: {e.unquoted()}" }
   }
 }

@@ -29,12 +29,15 @@ test "unpack gives back the file that was packed" with scenarios {
   })
 }
 
-test "pack says where the bytes went" with scenarios {
+test "pack and map both say where the bytes went" with scenarios {
   with_sitting(() => {
     report = run_command("pack original finished -o diff").stdout
     size = (read_file_bytes("diff") else []).size
     expect report.starts_with("The finished picture is 2 x 2, cropped at (0, 0).")
     expect report.contains(" {size}  in all")
+    expect run_command("map original diff") == CommandResult { stdout: report }
+    expect run_command("map original diff -o picture") == CommandResult { stdout: report }
+    expect (read_file_bytes("picture") else []).starts_with("P6\n2 2\n255\n")
   })
 }
 
@@ -42,6 +45,7 @@ test "a bad input is named, and nothing is saved" with scenarios {
   with_sitting(() => {
     expect run_command("unpack finished diff -o out")
       == stopped(1, "finished: wrong checksum: this isn't the original of diff")
+    expect run_command("map finished diff -o out").exit_code == 1
     expect run_command("unpack original notes -o out")
       == stopped(1, "notes: it isn't a difference file")
     expect run_command("pack notes finished -o out")
@@ -62,6 +66,8 @@ test "an output can't replace an input" with scenarios {
     }
 
     for name in ["./original", "diff"] {
+      expect run_command("map original diff -o {name}")
+        == stopped(2, "{name}: it's one of the inputs")
       expect run_command("unpack original diff -o {name}")
         == stopped(2, "{name}: it's one of the inputs")
     }
