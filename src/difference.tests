@@ -1,5 +1,6 @@
 import random
 import ./crop { Crop }
+import ./plain
 
 fn noisy_file(seed: u8, width: picture.Side, height: picture.Side) -> List<u8> {
   var rng = random.new(seed)
@@ -85,4 +86,48 @@ test "the framing is only the header, the checksums and a few bytes for each ban
   // 28 fixed bytes, 15 for the PPM header and 3 for the crop. The colors and each of three bands
   // have a size of 1 to 3 bytes, and a band has up to 4 of padding. Rounding down loses up to 2.
   expect 46 + 4 <= totals.framing <= 46 + 4 * 3 + 3 * 4 + 2
+}
+
+test "the plain decoder agrees, on any two small pictures" (
+  seeds: (Bool, Bool),
+  before: (SmallSide, SmallSide),
+  after: (SmallSide, SmallSide),
+) {
+  original = noisy_file(u8(Int(seeds.0)), before.0, before.1)
+  finished = noisy_file(u8(Int(seeds.1)), after.0, after.1)
+  expect plain.unpack(original, pack(original, finished).file) == finished
+}
+
+// This is two bands high. It has a crop, a mix, and an area that suits each of the six modes.
+fn patchwork() -> (List<u8>, List<u8>) {
+  original_file = noisy_file(7, 20, 280)
+  original = picture.parse(original_file) catch _ { panic("it's a picture") }
+  var rng = random.new(8), pixels = List<u8>()
+  for y in 0..272 {
+    for x in 0..18 {
+      pixel = original.span(1 + x, 5 + y, 1)
+      shared = u8(rng.below(9))
+      for channel in 0..3 {
+        painted = pixel[(channel + 1) % 3]
+        pixels.push(match y / 16 {
+          1 => painted +% u8(Int(rng.chance(0.1)))
+          3 => painted +% shared
+          5 | 6 => 77
+          7 => 77 + u8(rng.below(3))
+          8 | 16 => 77 + shared
+          else => painted
+        })
+      }
+    }
+  }
+
+  (original_file, picture.to_file(18, 272, pixels))
+}
+
+test "the plain decoder agrees, on a picture that uses every mode" {
+  set_time_limit(120s)
+  (original, finished) = patchwork()
+  packed = pack(original, finished)
+  expect Set.of(packed.ledger.tiles.map(tile => "{tile.mode}")).size == 6
+  expect plain.unpack(original, packed.file) == finished
 }

@@ -1,0 +1,176 @@
+// A slow, plain decoder of difference files, which calls none of the program's code. It pins the
+// format, since a round trip still passes if the encoder and the decoder change together.
+import cursor
+
+// The range coder. A model is the first share of each symbol, out of 32,768.
+type Model { starts: List<Int> = List.filled_by(17, k => 2048 * k), seen: Int = 0 }
+
+type Stream { bytes: List<u8>, at: Int, offset: i128, range: i128, models: Map<Text, Model> }
+
+fn Stream.new(bytes: [u8]) -> Stream {
+  padded = concat([bytes, [0, 0, 0, 0]])
+  offset = i128(padded.load_be64(0))
+  Stream { bytes: padded, at: 8, offset, range: i128(u64.max_value()), models: Map() }
+}
+
+fn Stream.refill(edit self) {
+  if @range >= 1 << 32 { return }
+  @offset = @offset * (1 << 32) + i128(@bytes.load_be32(@at))
+  @range *= 1 << 32
+  @at += 4
+}
+
+fn Stream.narrow(edit self, context: Str) -> Int {
+  edit model = @models.get_or_insert(context, Model {})
+  share = @range / 32768
+  var symbol = 0
+  while share * i128(model.starts[symbol + 1]) <= @offset { symbol += 1 }
+  @offset -= share * i128(model.starts[symbol])
+  @range = share * i128(model.starts[symbol + 1] - model.starts[symbol])
+
+  var divisor = 2
+  while divisor < 128 and divisor <= 2 * model.seen { divisor *= 2 }
+  model.seen += 1
+  for k in 0..16 {
+    gap = (if k > symbol { 32752 + k } else { k }) - model.starts[k]
+    model.starts[k] += gap.floor_div(divisor) + Int(gap > 0)
+  }
+
+  symbol
+}
+
+fn Stream.symbol(edit self, context: Str) -> Int {
+  symbol = @narrow(context)
+  @refill()
+  symbol
+}
+
+fn Stream.code(edit self, context: Str) -> Int {
+  firsts = [0, 1, 2, 3, 4, 5, 6, 7, 8, 12, 16, 24, 32, 48, 64, 128, 256]
+  symbol = @narrow(context)
+  @range /= i128(firsts[symbol + 1] - firsts[symbol])
+  place = Int(@offset / @range)
+  @offset %= @range
+  @refill()
+  firsts[symbol] + place
+}
+
+fn error_of(code: Int) -> Int {
+  if code % 2 == 0 { code / 2 } else { -(code + 1) / 2 }
+}
+
+fn signed(value: Int, modulus: Int) -> Int {
+  (value + modulus / 2).floor_mod(modulus) - modulus / 2
+}
+
+// Returns the three tone tables, the three rows of the mix and the three tables of steps.
+fn read_colors(bytes: [u8]) -> List<List<Int>> {
+  var stream = Stream.new(bytes)
+  [256, 256, 256, 3, 3, 3, 255, 255, 255].map(size => {
+    scale = 1 << stream.symbol("shift")
+    var value = 0, slope = 0
+    List.filled_by(size, _ => {
+      low = error_of(stream.code("low"))
+      slope += scale * (low + 256 * error_of(stream.code("high")))
+      value = signed(value + slope, 65536)
+      value
+    })
+  })
+}
+
+fn paint(colors: [List<Int>], pixel: [u8], channel: Int) -> Int {
+  total = [0, 1, 2].sum(from => colors[3 + channel][from] * colors[from][Int(pixel[from])])
+  level = total.floor_div(8192).clamp(-32768, 32767)
+  colors[6 + channel].count(step => step <= level)
+}
+
+// A number for each x, y and channel of a band. Those outside it are zero.
+type Grid = Map<(Int, Int, Int), Int>
+
+// Returns the numbers to the left, above left, above, and above right.
+fn around(grid: Grid, x: Int, y: Int, channel: Int) -> List<Int> {
+  [(-1, 0), (-1, -1), (0, -1), (1, -1)].map(
+    ((dx, dy)) => grid.get((x + dx, y + dy, channel)) else 0
+  )
+}
+
+fn from_neighbors(near: [Int]) -> Int {
+  (left, corner, above) = (near[0], near[1], near[2])
+  if corner >= max(left, above) { return min(left, above) }
+  if corner <= min(left, above) { return max(left, above) }
+  left + above - corner
+}
+
+fn drift(misses: [Int]) -> Int { misses.sum().sign() * ((misses.sum().abs() + 1) / 4) }
+
+// Modes 0 to 2 use the original, and 3 to 5 the neighbors. Each three are exact, separate and
+// linked.
+fn read_band(bytes: [u8], width: Int, rows: Int, painted: fn(Int, Int, Int) -> Int) -> List<u8> {
+  var stream = Stream.new(bytes), modes: List<Int> = [0], pixels = List<u8>()
+  var samples: Grid = Map(), misses: Grid = Map(), codes: Grid = Map()
+  columns = (width + 15) / 16
+  for y in 0..rows {
+    if y % 16 == 0 {
+      for _ in 0..columns {
+        modes.push(stream.symbol("mode after {modes[modes.size - 1]}"))
+      }
+    }
+
+    for x in 0..width {
+      mode = modes[1 + y / 16 * columns + x / 16]
+      var errors = [0; 3], recent = codes.get((x - 1, y, 2)) else 0
+      for channel in [1, 0, 2] {
+        if mode % 3 == 0 { break }
+        near = around(codes, x, y, channel)
+        nearby = 2 * near[0] + near[1] + 2 * near[2] + near[3]
+        crowding = [1, 2, 4, 7, 11, 17, 26, 40, 64, 110, 200].count(start => start <= nearby)
+        recent =
+          stream.code("{mode} {channel} {crowding} {[1, 3, 9].count(start => start <= recent)}")
+        codes[(x, y, channel)] = recent
+        errors[channel] = error_of(recent) + if mode % 3 == 2 { errors[1] } else { 0 }
+      }
+
+      for channel in 0..3 {
+        predicted = if mode < 3 {
+          painted(x, y, channel) + drift(around(misses, x, y, channel))
+        } else {
+          from_neighbors(around(samples, x, y, channel))
+        }
+
+        sample = (predicted + errors[channel]).floor_mod(256)
+        samples[(x, y, channel)] = sample
+        misses[(x, y, channel)] = signed(sample - painted(x, y, channel), 256)
+        pixels.push(u8(sample))
+      }
+    }
+  }
+
+  pixels
+}
+
+// Returns the width and the height of a PPM file whose header has no comments.
+fn size_of(file: [u8]) -> (Int, Int) {
+  numbers = file.words_n(4)[1..3].map(word => word.to_int() else panic("a size is a number"))
+  (numbers[0], numbers[1])
+}
+
+// Returns the finished picture's file. It checks nothing.
+pub fn unpack(original: [u8], file: [u8]) -> List<u8> {
+  var rest = cursor.new(file[20..file.size - 8])
+  var finished = copy rest.length_prefixed()
+  (width, height) = size_of(finished)
+  (original_width, original_height) = size_of(original)
+  pixels = original.last_items(3 * original_width * original_height)
+  crop = if rest.u8() == 1 { some((rest.varint_size(), rest.varint_size())) } else { none }
+  colors = read_colors(rest.length_prefixed())
+  for top in 0..height by 256 {
+    finished.append(
+      read_band(rest.length_prefixed(), width, min(256, height - top), (x, y, channel) => {
+        some((left, upper)) = crop else return 0
+        paint(colors, pixels.chunk((upper + top + y) * original_width + left + x, 3), channel)
+      })
+    )
+  }
+
+  finished
+}
