@@ -5,5 +5,5 @@ limits src/main.stet
   may read args
   may edit $--out
 
-limits tools/studio/main.stet
+limits src/studio/main.stet
   may edit $1

@@ -1,6 +1,7 @@
 import random
 import ./crop { Crop }
 import ./plain
+import ./studio/sitting { Look, Order }
 
 fn noisy_file(seed: u8, width: picture.Side, height: picture.Side) -> List<u8> {
   var rng = random.new(seed)
@@ -130,4 +131,53 @@ test "the plain decoder agrees, on a picture that uses every mode" {
   packed = pack(original, finished)
   expect Set.of(packed.ledger.tiles.map(tile => "{tile.mode}")).size == 6
   expect plain.unpack(original, packed.file) == finished
+}
+
+fn ledger_for(order: Order) -> Ledger {
+  original = sitting.photograph(240, 360)
+  pack(original, sitting.finish(picture.parse(original), order)).ledger
+}
+
+const close_up = Order { x: 21, y: 30, width: 192, height: 240 }
+
+test "a crop alone costs next to nothing" {
+  ledger = ledger_for(close_up)
+  expect ledger.crop == Crop { x: 21, y: 30 }
+  expect ledger.file_size <= 150
+}
+
+// The finished picture has 138,240 bytes.
+test "a change of colors costs little more than its tables" {
+  set_time_limit(120s)
+  ledger = ledger_for(Order { ..close_up, look: each(Look.contrast, :warm, :film, :sepia) })
+  totals = ledger.totals()
+  expect totals.colors <= 1500 and totals.original + totals.neighbors <= 2000
+}
+
+test "healed spots cost bytes in their own tiles and nowhere else" {
+  ledger = ledger_for(Order { ..close_up, heals_spots: true })
+  costly = ledger.tiles.filter(tile => tile.mode.form is not :exact)
+  expect 4 <= costly.size <= 4 * 4
+  expect costly.sum(tile => tile.spent) * 10 > ledger.tiles.sum(tile => tile.spent) * 9
+}
+
+test "a new backdrop costs the same, whatever the old one was" {
+  set_time_limit(120s)
+  original_file = sitting.photograph(240, 360)
+  order = Order { ..close_up, has_new_backdrop: true }
+  finished = sitting.finish(picture.parse(original_file), order)
+
+  // The first 50 columns of these rows are all backdrop, and hold the crop's first column of tiles.
+  var scribbled = copy original_file, rng = random.new(1)
+  for y in 0..220 {
+    scribbled.last_items(3 * 240 * 360).chunk(y, 3 * 240)[..150].copy_from(rng.bytes(150))
+  }
+
+  (usual, other) = (pack(original_file, finished).ledger, pack(scribbled, finished).ledger)
+  for row in 0..11 {
+    expect usual.tiles[12 * row].mode.predictor == :neighbors
+    expect usual.tiles[12 * row] == other.tiles[12 * row]
+  }
+
+  expect usual.tiles[12 * 7 + 6].mode.predictor == :original  // the nose
 }

@@ -1,5 +1,5 @@
 import random
-import /tools/studio/sitting { Look, Order }
+import ./studio/sitting { Look, Order }
 
 fn crop_found(original_file: [u8], order: Order) -> Crop? {
   original = picture.parse(original_file)
