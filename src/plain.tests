@@ -103,12 +103,27 @@ fn from_neighbors(near: [Int]) -> Int {
 
 fn drift(misses: [Int]) -> Int { misses.sum().sign() * ((misses.sum().abs() + 1) / 4) }
 
+// Returns the cost of a pixel's errors as they are, and with green's taken from the other two.
+fn costs_of(errors: [Int; 3]) -> List<Int> {
+  [0, errors[1]].map(base => [errors[0] - base, errors[1], errors[2] - base].sum(error => {
+    (16.0 * F64(2 * signed(error, 256).abs() + 1).log2()).round().to_int_clamped(0, 1000)
+  }))
+}
+
+// It also measures both predictors in each tile, and expects that the cheaper one was used.
 // Modes 0 to 2 use the original, and 3 to 5 the neighbors. Each three are exact, separate and
 // linked.
-fn read_band(bytes: [u8], width: Int, rows: Int, painted: fn(Int, Int, Int) -> Int) -> List<u8> {
+fn read_band(
+  bytes: [u8],
+  width: Int,
+  rows: Int,
+  has_crop: Bool,
+  painted: fn(Int, Int, Int) -> Int,
+) -> List<u8> {
   var stream = Stream.new(bytes), modes: List<Int> = [0], pixels = List<u8>()
   var samples: Grid = Map(), misses: Grid = Map(), codes: Grid = Map()
   columns = (width + 15) / 16
+  var costs = List.filled(columns * ((rows + 15) / 16), [0; 4])
   for y in 0..rows {
     if y % 16 == 0 {
       for _ in 0..columns {
@@ -117,7 +132,8 @@ fn read_band(bytes: [u8], width: Int, rows: Int, painted: fn(Int, Int, Int) -> I
     }
 
     for x in 0..width {
-      mode = modes[1 + y / 16 * columns + x / 16]
+      tile = y / 16 * columns + x / 16
+      mode = modes[1 + tile]
       var errors = [0; 3], recent = codes.get((x - 1, y, 2)) else 0
       for channel in [1, 0, 2] {
         if mode % 3 == 0 { break }
@@ -130,19 +146,23 @@ fn read_band(bytes: [u8], width: Int, rows: Int, painted: fn(Int, Int, Int) -> I
         errors[channel] = error_of(recent) + if mode % 3 == 2 { errors[1] } else { 0 }
       }
 
+      var by_original = [0; 3], by_neighbors = [0; 3]
       for channel in 0..3 {
-        predicted = if mode < 3 {
-          painted(x, y, channel) + drift(around(misses, x, y, channel))
-        } else {
-          from_neighbors(around(samples, x, y, channel))
-        }
-
-        sample = (predicted + errors[channel]).floor_mod(256)
+        first = painted(x, y, channel) + drift(around(misses, x, y, channel))
+        second = from_neighbors(around(samples, x, y, channel))
+        sample = ((if mode < 3 { first } else { second }) + errors[channel]).floor_mod(256)
+        (by_original[channel], by_neighbors[channel]) = (sample - first, sample - second)
         samples[(x, y, channel)] = sample
         misses[(x, y, channel)] = signed(sample - painted(x, y, channel), 256)
         pixels.push(u8(sample))
       }
+
+      for way, cost in costs_of(by_original) + costs_of(by_neighbors) { costs[tile][way] += cost }
     }
+  }
+
+  for tile, cost in costs {
+    expect (modes[1 + tile] < 3) == (has_crop and min(cost[0], cost[1]) <= min(cost[2], cost[3]))
   }
 
   pixels
@@ -154,7 +174,7 @@ fn size_of(file: [u8]) -> (Int, Int) {
   (numbers[0], numbers[1])
 }
 
-// Returns the finished picture's file. It checks nothing.
+// Returns the finished picture's file. It doesn't look for damage.
 pub fn unpack(original: [u8], file: [u8]) -> List<u8> {
   var rest = cursor.new(file[20..file.size - 8])
   var finished = copy rest.length_prefixed()
@@ -165,10 +185,16 @@ pub fn unpack(original: [u8], file: [u8]) -> List<u8> {
   colors = read_colors(rest.length_prefixed())
   for top in 0..height by 256 {
     finished.append(
-      read_band(rest.length_prefixed(), width, min(256, height - top), (x, y, channel) => {
-        some((left, upper)) = crop else return 0
-        paint(colors, pixels.chunk((upper + top + y) * original_width + left + x, 3), channel)
-      })
+      read_band(
+        rest.length_prefixed(),
+        width,
+        min(256, height - top),
+        crop is not none,
+        (x, y, channel) => {
+          some((left, upper)) = crop else return 0
+          paint(colors, pixels.chunk((upper + top + y) * original_width + left + x, 3), channel)
+        },
+      )
     )
   }
 
