@@ -1,5 +1,6 @@
 // Makes a difference file from two pictures, and gets the finished one back from it.
 import parallel
+import xxh
 import ./bands { Source }
 import ./coder
 import ./colors { Adjustment, Painter }
@@ -24,6 +25,11 @@ pub data Unpacked { finished_file: List<u8>, ledger: Ledger }
 
 // Makes the difference file, given the files of the two pictures.
 pub fn pack(original_file: [u8], finished_file: [u8]) -> Packed fails Refusal {
+  // This holds because of the check below, and not because the coder is proved.
+  claim if succeeds {
+    unpack(original_file, result.file).finished_file == finished_file
+  }
+
   file = encode(original_file, finished_file)
 
   // The finished picture may be deleted once it's packed, so a bug mustn't get as far as a file.
@@ -61,6 +67,15 @@ fn encode(original_file: [u8], finished_file: [u8]) -> List<u8> fails Refusal {
 }
 
 pub fn unpack(original_file: [u8], file: [u8]) -> Unpacked fails Refusal {
+  // The original has the checksum that the file records, and so does the picture that's returned.
+  claim if succeeds { file.le64(4) == xxh.xxh64(original_file, 0) }
+  claim if succeeds { file.le64(12) == xxh.xxh64(result.finished_file, 0) }
+
+  // The file itself is intact.
+  claim if succeeds {
+    file.size >= 8 and file.le64(file.size - 8) == xxh.xxh64(file[..file.size - 8], 0)
+  }
+
   contents = container.parse(file) catch problem {
     fail match problem {
       :not_a_difference => Refusal.not_a_difference

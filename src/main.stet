@@ -38,6 +38,10 @@ const refused: u8 = 1
 const cannot_start: u8 = 2
 const output_lost: u8 = 3
 
+// Files change only through `io.save`, which replaces all of a file or none of it.
+claim never uses files except [files.read, io.save]
+claim never uses io.save except [save]
+
 fn main() -> u8 {
   command = cli.read<Command>("retouch") catch e { return cli.report(e) }
   run(command) catch stop {
@@ -56,6 +60,11 @@ fn run(command: Command) fails Stop {
 }
 
 fn pack(original: cli.File, finished: cli.File, options: Pack) fails Stop {
+  claim before save(output, bytes) {
+    keep_apart(output, original, finished) returned _
+      and any difference.pack(_, _) returned packed { packed.file == bytes }
+  }
+
   keep_apart(options.out, original, finished)
   (original_file, finished_file) = (load(original), load(finished))
   packed = difference.pack(original_file, finished_file) catch refusal {
@@ -67,11 +76,18 @@ fn pack(original: cli.File, finished: cli.File, options: Pack) fails Stop {
 }
 
 fn unpack(original: cli.File, packed: cli.File, options: Unpack) fails Stop {
+  claim before save(output, bytes) {
+    keep_apart(output, original, packed) returned _
+      and any difference.unpack(_, _) returned unpacked { unpacked.finished_file == bytes }
+  }
+
   keep_apart(options.out, original, packed)
   save(options.out, restore(original, packed).finished_file)
 }
 
 fn map(original: cli.File, packed: cli.File, options: Mapping) fails Stop {
+  claim before save(output, _) { keep_apart(output, original, packed) returned _ }
+
   unpacked = restore(original, packed)
   if options.out is some(out) {
     keep_apart(out, original, packed)
@@ -108,6 +124,10 @@ fn explain(refusal: Refusal, original: cli.File, other: cli.File) -> Stop {
 
 // Stops if saving the output would replace one of the two inputs, under any name.
 fn keep_apart(output: cli.File, first: cli.File, second: cli.File) fails Stop {
+  claim if succeeds {
+    is_same_file(output, first) returned false and is_same_file(output, second) returned false
+  }
+
   if is_same_file(output, first) or is_same_file(output, second) {
     fail Stop { exit_code: cannot_start, message: "{output.text()}: it's one of the inputs" }
   }
