@@ -1,5 +1,4 @@
 // Draws where a difference's bytes went, as text or as a picture.
-import arrays
 import ./coder
 import ./ledger { Ledger }
 import ./picture { Picture }
@@ -93,17 +92,17 @@ pub fn as_picture(ledger: Ledger, finished: Picture) -> List<u8> {
 }
 
 // The tint is full at 8 bits per pixel. Blue never fades out, so that a free backdrop still shows.
-fn Area.tint(self) -> [u8; 3] {
+fn Area.tint(self) -> List<u8> {
   strength = min(@bits_per_pixel / 8.0, 1.0).sqrt()
   color = match @predictor {
     :original => [170.0 * strength, 85.0 * strength, 0.0]
     :neighbors => [0.0, 15.0 + 85.0 * strength, 40.0 + 130.0 * strength]
   }
 
-  arrays.map(color, sample => u8(sample.to_int_clamped(0, 170)))
+  color.map(sample => u8(sample.to_int_clamped(0, 170)))
 }
 
-fn dim_and_tint(edit pixels: [u8], tint: [u8; 3]) {
+fn dim_and_tint(edit pixels: [u8], tint: [u8]) {
   for at in 0..pixels.size by 3 {
     gray = u8((Int(pixels[at]) + Int(pixels[at + 1]) + Int(pixels[at + 2])) / 9)
     for channel in 0..3 { pixels[at + channel] = gray + tint[channel] }

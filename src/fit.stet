@@ -2,7 +2,6 @@
 //
 // The floats here only propose numbers, which are then stored as integers. So a difference file
 // unpacks the same on any machine.
-import arrays
 import parallel
 import ./colors { Adjustment, level_count, lowest_level, middle_gray, mix_unit, tone_unit }
 import ./least_squares { System, Term }
@@ -148,16 +147,14 @@ pub fn Fit.improve(edit self, pairs: [Pair], aim: Aim, stiffness: Stiffness) {
 // A table could be stretched, and the mix shrunk to match, with no change in any prediction. So
 // each row of the mix keeps its sum, and each first table is held at two knots.
 fn add_anchors(edit system: System, channel: Int) {
-  row = arrays.map([0, 1, 2], from => Term { unknown: mix_at + 3 * channel + from, factor: 1.0 })
-  system.add(row, 0.0, 1e9)
+  row = mix_at + 3 * channel
+  system.add([whole(row), whole(row + 1), whole(row + 2)], 0.0, 1e9)
   for sample in [64, 160] {
-    system.add(
-      [Term { unknown: tones_at + channel * tone_knots + sample / spacing, factor: 1.0 }],
-      0.0,
-      1e5,
-    )
+    system.add([whole(tones_at + channel * tone_knots + sample / spacing)], 0.0, 1e5)
   }
 }
+
+fn whole(unknown: Size) -> Term { Term { unknown, factor: 1.0 } }
 
 fn Fit.add_pair(self, edit system: System, pair: Pair, aim: Aim) {
   for channel, sample in pair.finished {
@@ -197,11 +194,8 @@ fn Fit.tone_at_knot(self, channel: Int, knot: Int) -> F64 {
 // Asks for a table to be straight, which also carries it across values that no pair has.
 fn add_bends(edit system: System, first: Size, knots: [F64], stiffness: F64) {
   for knot in 0..knots.size - 2 {
-    terms = [
-      Term { unknown: first + knot, factor: 1.0 },
-      Term { unknown: first + knot + 1, factor: -2.0 },
-      Term { unknown: first + knot + 2, factor: 1.0 },
-    ]
+    middle = first + knot + 1
+    terms = [whole(middle - 1), Term { unknown: middle, factor: -2.0 }, whole(middle + 1)]
     system.add(terms, 2.0 * knots[knot + 1] - knots[knot] - knots[knot + 2], stiffness)
   }
 }
@@ -262,10 +256,10 @@ fn Fit.pull(self, pair: Pair, from: Int, aim: Aim) -> Pull {
 // Rounds the fit to integers. A number that's out of range is clipped, and the adjustment is then
 // judged as it stands.
 pub fn Fit.rounded(self, pairs: [Pair]) -> Adjustment {
-  var adjustment = Adjustment {
-    ..Adjustment.unchanged(),
-    tones: arrays.map(@tones, tones => arrays.map(tones, tone => in_units(tone, tone_unit))),
-    mix: arrays.map(@mix, weights => arrays.map(weights, weight => in_units(weight, mix_unit))),
+  var adjustment = Adjustment.unchanged()
+  for channel in 0..3 {
+    adjustment.tones[channel].copy_from(@tones[channel].map(tone => in_units(tone, tone_unit)))
+    adjustment.mix[channel].copy_from(@mix[channel].map(weight => in_units(weight, mix_unit)))
   }
 
   tolerance = @tolerance(pairs)

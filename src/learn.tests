@@ -1,5 +1,8 @@
-import arrays
 import random
+
+fn per_channel<T: Plain>(pixel: [Int; 3], change: fn(Int) -> T) -> [T; 3] {
+  [change(pixel[0]), change(pixel[1]), change(pixel[2])]
+}
 
 // Returns random pixels from a band around gray, as a photograph's are, with what they become.
 fn pairs_under(count: Size, edit_pixel: fn([Int; 3]) -> [Int; 3]) -> List<Pair> {
@@ -8,8 +11,8 @@ fn pairs_under(count: Size, edit_pixel: fn([Int; 3]) -> [Int; 3]) -> List<Pair> 
     gray = rng.between(30, 225)
     pixel = [gray + rng.between(-30, 30), gray + rng.between(-15, 15), gray + rng.between(-30, 30)]
     Pair {
-      original: arrays.map(pixel, sample => u8(sample)),
-      finished: arrays.map(edit_pixel(pixel), sample => u8(sample.clamp(0, 255))),
+      original: per_channel(pixel, sample => u8(sample)),
+      finished: per_channel(edit_pixel(pixel), sample => u8(sample.clamp(0, 255))),
     }
   })
 }
@@ -45,12 +48,12 @@ test "retouched pixels don't bend a table" {
 }
 
 fn curved(pixel: [Int; 3]) -> [Int; 3] {
-  arrays.map(pixel, sample => sample + sample * (255 - sample) / 500)
+  per_channel(pixel, sample => sample + sample * (255 - sample) / 500)
 }
 
 fn saturated(p: [Int; 3]) -> [Int; 3] {
   gray = 77 * p[0] + 150 * p[1] + 29 * p[2]
-  arrays.map(p, sample => (1333 * 256 * sample - 333 * gray + 128_000) / 256_000)
+  per_channel(p, sample => (1333 * 256 * sample - 333 * gray + 128_000) / 256_000)
 }
 
 // Tables alone get over half of each of these wrong.

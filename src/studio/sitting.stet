@@ -1,6 +1,5 @@
 // Draws a made-up school portrait, and finishes it as a lab would. It's for the demo and the tests,
 // and shares none of the coder's arithmetic.
-import arrays
 import random
 import /src/picture { Picture, Side }
 
@@ -28,7 +27,11 @@ fn blend(under: Color, over: Color, cover: F64) -> Color {
   ]
 }
 
-fn lit(color: Color, light: F64) -> Color { [color[0] * light, color[1] * light, color[2] * light] }
+fn per_channel(color: Color, change: fn(F64) -> F64) -> Color {
+  [change(color[0]), change(color[1]), change(color[2])]
+}
+
+fn lit(color: Color, light: F64) -> Color { per_channel(color, sample => sample * light) }
 
 fn Point.hair(self) -> F64 { @oval(0.0, 0.36, 0.175, 0.215) }
 fn Point.face(self) -> F64 { @oval(0.0, 0.42, 0.135, 0.18) }
@@ -70,7 +73,7 @@ fn Point.color(self, has_spots: Bool) -> Color {
 // Adds a sensor's noise, which is partly shared by the three channels.
 fn with_grain(color: Color, edit rng: random.Rng) -> Color {
   shared = 4.0 * (rng.float() - rng.float())
-  arrays.map(color, sample => sample + shared + 4.0 * (rng.float() - 0.5))
+  per_channel(color, sample => sample + shared + 4.0 * (rng.float() - 0.5))
 }
 
 fn draw(
@@ -123,11 +126,11 @@ fn Look.apply(self, color: Color) -> Color {
     :contrast => [s_curve(color[0] + 6.0, 0.6), s_curve(color[1], 0.5), s_curve(color[2], 0.3)]
     :warm => {
       vivid = saturate([1.07 * color[0], color[1], 0.94 * color[2]], 1.23)
-      arrays.map(vivid, sample => s_curve(sample + 5.0, 0.4))
+      per_channel(vivid, sample => s_curve(sample + 5.0, 0.4))
     }
-    :film => saturate(arrays.map(color, sample => 12.0 + 0.93 * s_curve(sample, 0.7)), 0.72)
+    :film => saturate(per_channel(color, sample => 12.0 + 0.93 * s_curve(sample, 0.7)), 0.72)
     :sepia => {
-      gray = saturate(arrays.map(color, sample => s_curve(sample, 0.3)), 0.0)[0] / 255.0
+      gray = saturate(per_channel(color, sample => s_curve(sample, 0.3)), 0.0)[0] / 255.0
       [255.0 * gray.pow(0.75), 255.0 * gray.pow(0.95), 255.0 * gray.pow(1.3)]
     }
   }
