@@ -66,6 +66,7 @@ fn pack(original: cli.File, finished: cli.File, options: Pack) fails Stop {
   }
 
   keep_apart(options.out, original, finished)
+  keep_off_map(options.out)
   (original_file, finished_file) = (load(original), load(finished))
   packed = difference.pack(original_file, finished_file) catch refusal {
     fail explain(refusal, original, finished)
@@ -91,6 +92,7 @@ fn map(original: cli.File, packed: cli.File, options: Mapping) fails Stop {
   unpacked = restore(original, packed)
   if options.out is some(out) {
     keep_apart(out, original, packed)
+    keep_off_map(out)
     finished = picture.parse(unpacked.finished_file) catch _ {
       panic("an unpacked file is a picture")
     }
@@ -125,16 +127,24 @@ fn explain(refusal: Refusal, original: cli.File, other: cli.File) -> Stop {
 // Stops if saving the output would replace one of the two inputs, under any name.
 fn keep_apart(output: cli.File, first: cli.File, second: cli.File) fails Stop {
   claim if succeeds {
-    is_same_file(output, first) returned false and is_same_file(output, second) returned false
+    is_same_file(output.path(), first.path()) returned false
+      and is_same_file(output.path(), second.path()) returned false
   }
 
-  if is_same_file(output, first) or is_same_file(output, second) {
+  if is_same_file(output.path(), first.path()) or is_same_file(output.path(), second.path()) {
     fail Stop { exit_code: cannot_start, message: "{output.text()}: it's one of the inputs" }
   }
 }
 
-fn is_same_file(first: cli.File, second: cli.File) -> Bool fails Stop {
-  io.is_same_file(first.path(), second.path()) catch e {
+// Stops if the output is standard output, where the map would be printed after it and spoil it.
+fn keep_off_map(output: cli.File) fails Stop {
+  if is_same_file(output.path(), "/dev/stdout") {
+    fail Stop { exit_code: cannot_start, message: "{output.text()}: the map is printed there" }
+  }
+}
+
+fn is_same_file(first: Path, second: Path) -> Bool fails Stop {
+  io.is_same_file(first, second) catch e {
     fail Stop { exit_code: cannot_start, message: e.unquoted() }
   }
 }

@@ -27,3 +27,7 @@ test ! -e never.ppm
 
 ln -s original.ppm link.ppm
 refuses 2 'one of the inputs' unpack original.ppm finished.rpd -o link.ppm
+
+# The map would follow the difference down the pipe.
+refuses 2 'the map is printed there' pack original.ppm finished.ppm -o /dev/stdout
+"$PROGRAM" unpack original.ppm finished.rpd -o /dev/stdout | cmp - finished.ppm
