@@ -15,3 +15,18 @@
 5. I pay for the retouching, and hardly at all for a crop or a color adjustment.
 6. The map accounts for every byte of the difference file.
 7. A command never overwrites its own inputs, and never leaves half a file.
+
+## Other rules
+- The original's checksum covers its whole file, so even a changed header comment makes it wrong.
+- The finished picture's header comes back as it was, with its comments.
+- A PPM file holds one picture, with sides from 1 to 16,777,216. Bytes after its pixels are refused.
+- A tile's measured cost is the sum of log2(2n + 1) over its errors, where n is an error's size. It's
+  an estimate, and the map shows what was really spent. In a tie, the tile uses the original.
+- The original's prediction also follows the errors just before it, so dodging and burning are cheap.
+- A picture that's wider or taller than its original has no crop, and every tile uses its neighbors.
+- The crop can be missed if a picture is under 5 pixels across, or if little of the original is left.
+- A file that `-o` names is replaced, unless it's an input or the place where the map is printed.
+- `pack` saves before it prints, so if only the map is lost, the difference is still good.
+- A blank picture packs very small, so a difference of a few hundred bytes can unpack to gigabytes.
+- A difference file has to unpack in every later version. A change to the format needs a new
+  signature in place of "RPD1", and the old decoder has to stay.
