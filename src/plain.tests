@@ -168,9 +168,10 @@ fn read_band(
   pixels
 }
 
-// Returns the width and the height of a PPM file whose header has no comments.
+// Returns the width and the height of a PPM file whose header is short.
 fn size_of(file: [u8]) -> (Int, Int) {
-  numbers = file.words_n(4)[1..3].map(word => word.to_int() else panic("a size is a number"))
+  words = file.first_items(100).split('\n').list().flat_map(line => line.cut('#').0.words().list())
+  numbers = words[1..3].map(word => word.to_int() else panic("a size is a number"))
   (numbers[0], numbers[1])
 }
 
