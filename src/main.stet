@@ -42,6 +42,42 @@ const output_lost: u8 = 3
 claim never uses files except [files.read, io.save]
 claim never uses io.save except [save]
 
+// All that's ever saved is the coder's answer for the two files that the command line names, each
+// in its own role. It goes where `-o` says, once that's known to be neither of them.
+claim before io.save(path, bytes, _) {
+  any cli.read<Command>(_, _, _, _, _) returned command {
+    match command {
+      :pack(original, finished, options) => is_output(path, options.out, original, finished)
+        and any difference.pack(first, second) returned packed {
+          was_read(original, first) and was_read(finished, second) and bytes == packed.file
+        }
+      :unpack(original, packed, options) => is_output(path, options.out, original, packed)
+        and any difference.unpack(first, second) returned unpacked {
+          was_read(original, first) and was_read(packed, second) and bytes == unpacked.finished_file
+        }
+      :map(original, packed, options) => options.out is some(out)
+        and is_output(path, out, original, packed)
+        and any difference.unpack(first, second) returned unpacked {
+          was_read(original, first)
+            and was_read(packed, second)
+            and any byte_map.as_picture(ledger, _) returned drawn {
+              ledger == unpacked.ledger and bytes == drawn
+            }
+        }
+    }
+  }
+}
+
+spec fn was_read(input: cli.File, bytes: [u8]) -> Bool {
+  any io.read(path, _) returned contents { path == input.path() and contents == bytes }
+}
+
+spec fn is_output(path: Path, out: cli.File, first: cli.File, second: cli.File) -> Bool {
+  path == out.path()
+    and io.is_same_file(path, first.path()) returned false
+    and io.is_same_file(path, second.path()) returned false
+}
+
 fn main() -> u8 {
   command = cli.read<Command>("retouch") catch e { return cli.report(e) }
   run(command) catch stop {
@@ -52,6 +88,9 @@ fn main() -> u8 {
 }
 
 fn run(command: Command) fails Stop {
+  // Success means that the output was saved, so the finished picture can then be deleted.
+  claim if succeeds and (command is not :map(_, _, Mapping { out: none })) { io.save returned _ }
+
   match command {
     :pack(original, finished, options) => pack(original, finished, options)
     :unpack(original, packed, options) => unpack(original, packed, options)
@@ -60,9 +99,11 @@ fn run(command: Command) fails Stop {
 }
 
 fn pack(original: cli.File, finished: cli.File, options: Pack) fails Stop {
-  claim before save(output, bytes) {
-    keep_apart(output, original, finished) returned _
-      and any difference.pack(_, _) returned packed { packed.file == bytes }
+  // The map is of the file that was saved.
+  claim before print_map(ledger) {
+    any difference.pack(_, _) returned packed {
+      ledger == packed.ledger and save(bytes: packed.file) returned _
+    }
   }
 
   keep_apart(options.out, original, finished)
@@ -77,17 +118,16 @@ fn pack(original: cli.File, finished: cli.File, options: Pack) fails Stop {
 }
 
 fn unpack(original: cli.File, packed: cli.File, options: Unpack) fails Stop {
-  claim before save(output, bytes) {
-    keep_apart(output, original, packed) returned _
-      and any difference.unpack(_, _) returned unpacked { unpacked.finished_file == bytes }
-  }
-
   keep_apart(options.out, original, packed)
   save(options.out, restore(original, packed).finished_file)
 }
 
 fn map(original: cli.File, packed: cli.File, options: Mapping) fails Stop {
-  claim before save(output, _) { keep_apart(output, original, packed) returned _ }
+  claim before print_map(ledger) {
+    any difference.unpack(first, second) returned unpacked {
+      was_read(original, first) and was_read(packed, second) and ledger == unpacked.ledger
+    }
+  }
 
   unpacked = restore(original, packed)
   if options.out is some(out) {
@@ -126,11 +166,6 @@ fn explain(refusal: Refusal, original: cli.File, other: cli.File) -> Stop {
 
 // Stops if saving the output would replace one of the two inputs, under any name.
 fn keep_apart(output: cli.File, first: cli.File, second: cli.File) fails Stop {
-  claim if succeeds {
-    is_same_file(output.path(), first.path()) returned false
-      and is_same_file(output.path(), second.path()) returned false
-  }
-
   if is_same_file(output.path(), first.path()) or is_same_file(output.path(), second.path()) {
     fail Stop { exit_code: cannot_start, message: "{output.text()}: it's one of the inputs" }
   }
