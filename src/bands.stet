@@ -76,8 +76,11 @@ pub fn encode(source: Source, width: Side, top: Size, pixels: [u8]) -> List<u8> 
 // A decoded tile, and what its mode and errors took up, in `coder.parts_per_byte`ths of a byte.
 pub data Tile { mode: Mode, spent: Int }
 
-// Decodes the band that starts at row `top` into `pixels`, and returns its tiles, row by row.
-pub fn decode(source: Source, width: Side, top: Size, stream: [u8], edit pixels: [u8]) -> List<Tile>
+// A band's tiles, row by row, and the end of its stream that none of them used, in the same unit.
+pub data Spending { tiles: List<Tile>, padding: Int }
+
+// Decodes the band that starts at row `top` into `pixels`.
+pub fn decode(source: Source, width: Side, top: Size, stream: [u8], edit pixels: [u8]) -> Spending
     fails coder.BadStream {
   stride = 3 * width
   columns = tiles.count(width)
@@ -110,5 +113,5 @@ pub fn decode(source: Source, width: Side, top: Size, stream: [u8], edit pixels:
   }
 
   reader.finish()
-  decoded
+  Spending { tiles: decoded, padding: reader.unused() }
 }

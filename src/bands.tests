@@ -18,9 +18,9 @@ fn round_trip(source: Source, width: Side, top: Size, pixels: [u8]) -> (Size, Li
   expect decoded == pixels
 
   // The tiles account for the whole stream, apart from the padding in its last word.
-  padding = stream.size * coder.parts_per_byte - found.sum(tile => tile.spent)
-  expect 0 <= padding <= 4 * coder.parts_per_byte
-  (stream.size, found.map(tile => tile.mode))
+  expect found.tiles.sum(tile => tile.spent) + found.padding == stream.size * coder.parts_per_byte
+  expect 0 <= found.padding <= 4 * coder.parts_per_byte
+  (stream.size, found.tiles.map(tile => tile.mode))
 }
 
 type SmallSide = Int where 1 <= it <= 35

@@ -5,7 +5,16 @@ fn tile(predictor: Predictor, bytes: Int) -> Tile {
 }
 
 fn ledger_of(width: Int, height: Int, take all: List<Tile>) -> Ledger {
-  Ledger { width, height, crop: none, file_size: 0, colors_size: 0, tiles: all }
+  Ledger {
+    width,
+    height,
+    crop: none,
+    file_size: 0,
+    colors_size: 0,
+    framing_size: 0,
+    padding: 0,
+    tiles: all,
+  }
 }
 
 // A whole tile has 256 pixels, so 32 bytes are a bit for each. The last one here has only 16.

@@ -208,6 +208,9 @@ pub inline fn Reader.position(self) -> Int {
   (@at - 8) * parts_per_byte + 256 * zeros + 255 - fraction
 }
 
+// Returns how much of the stream is past the position. At the end, that's the last word's padding.
+pub fn Reader.unused(self) -> Int { @bytes.size * parts_per_byte - @position() }
+
 // Fails if the stream has bytes that weren't needed.
 pub fn Reader.finish(self) fails BadStream {
   if @at != @bytes.size + 4 { fail BadStream {} }

@@ -34,6 +34,9 @@ pub data Contents {
   bands: List<[u8]>,
 }
 
+// The framing is the signature, the checksums, the PPM header, the crop and the sections' sizes.
+pub data Parsed { contents: Contents, framing_size: Size }
+
 pub type Problem = not_a_difference | damaged
 
 pub fn checksum(bytes: [u8]) -> u64 { xxh.xxh64(bytes, 0) }
@@ -55,27 +58,28 @@ pub fn Contents.to_file(self) -> List<u8> {
   file
 }
 
-pub fn parse(file: [u8]) -> Contents fails Problem {
+pub fn parse(file: [u8]) -> Parsed fails Problem {
   // The file's last eight bytes are the checksum of the rest, and the other two are where they
   // belong.
   claim if succeeds {
     file.size >= 8 and file.le64(file.size - 8) == xxh.xxh64(file[..file.size - 8], 0)
   }
 
-  claim if succeeds { file.le64(4) == result.original_checksum }
-  claim if succeeds { file.le64(12) == result.finished_checksum }
+  claim if succeeds { file.le64(4) == result.contents.original_checksum }
+  claim if succeeds { file.le64(12) == result.contents.finished_checksum }
 
   if not file.starts_with(signature) { fail :not_a_difference }
   end = file.size - checksum_size
   if end < sections_at or file.load_le64(end) != checksum(file[..end]) { fail :damaged }
 
   var rest = cursor.new(file[sections_at..end])
-  header = section(edit rest)
+  header = rest.length_prefixed() catch _ { fail :damaged }
   crop = read_crop(edit rest) catch _ { fail :damaged }
-  colors = section(edit rest)
+  var framing_size: Size = end - rest.remaining() + checksum_size
+  colors = section(edit rest, edit framing_size)
   var bands = List<[u8]>()
-  while not rest.is_at_end() { bands.push(section(edit rest)) }
-  Contents {
+  while not rest.is_at_end() { bands.push(section(edit rest, edit framing_size)) }
+  contents = Contents {
     original_checksum: file.load_le64(original_checksum_at),
     finished_checksum: file.load_le64(finished_checksum_at),
     header,
@@ -83,10 +87,16 @@ pub fn parse(file: [u8]) -> Contents fails Problem {
     colors,
     bands,
   }
+
+  Parsed { contents, framing_size }
 }
 
-inline fn section(edit rest: Cursor) -> [u8] fails Problem {
-  rest.length_prefixed() catch _ { fail :damaged }
+// Reads a section, and counts the bytes that give its size.
+inline fn section(edit rest: Cursor, edit framing_size: Size) -> [u8] fails Problem {
+  before = rest.remaining()
+  bytes = rest.length_prefixed() catch _ { fail :damaged }
+  framing_size += before - rest.remaining() - bytes.size
+  bytes
 }
 
 fn read_crop(edit rest: Cursor) -> Crop? {

@@ -45,7 +45,13 @@ test "any contents read back" (
   }
 
   file = contents.to_file()
-  expect parse(file) == contents
+  expect parse(file).contents == contents
+}
+
+test "the framing is counted, even where a size has more bytes than it needs" {
+  expect parse(sample_file()).framing_size == 20 + 3 + 4 + 3 + 8
+  padded = sealed(concat([sample_file()[..20], [0, 0, 0x81, 0x80, 0], "c"]))
+  expect parse(padded).framing_size == 20 + 2 + 3 + 8
 }
 
 fn problem_with(file: [u8]) -> Problem? {

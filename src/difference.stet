@@ -4,7 +4,7 @@ import xxh
 import ./bands { Source }
 import ./coder
 import ./colors { Adjustment, Painter }
-import ./container { Contents }
+import ./container { Contents, Parsed }
 import ./learn
 import ./ledger { Ledger }
 import ./locate
@@ -76,21 +76,25 @@ pub fn unpack(original_file: [u8], file: [u8]) -> Unpacked fails Refusal {
     file.size >= 8 and file.le64(file.size - 8) == xxh.xxh64(file[..file.size - 8], 0)
   }
 
-  contents = container.parse(file) catch problem {
+  parsed = container.parse(file) catch problem {
     fail match problem {
       :not_a_difference => Refusal.not_a_difference
       :damaged => Refusal.damaged
     }
   }
 
-  if container.checksum(original_file) != contents.original_checksum { fail :wrong_original }
-  restored = decode(original_file, contents, file.size) catch _ { fail :damaged }
-  if container.checksum(restored.finished_file) != contents.finished_checksum { fail :damaged }
+  if container.checksum(original_file) != parsed.contents.original_checksum { fail :wrong_original }
+  restored = decode(original_file, parsed, file.size) catch _ { fail :damaged }
+  if container.checksum(restored.finished_file) != parsed.contents.finished_checksum {
+    fail :damaged
+  }
+
   restored
 }
 
 // The contents have a good checksum, but may be forged. Any failure here means that they are.
-fn decode(original_file: [u8], contents: Contents, file_size: Size) -> Unpacked {
+fn decode(original_file: [u8], parsed: Parsed, file_size: Size) -> Unpacked {
+  contents = parsed.contents
   original = picture.parse(original_file)
   picture.Header { width, height, size: header_size } = picture.parse_header(contents.header)
   if header_size != contents.header.size { fail Refusal.damaged }
@@ -121,7 +125,9 @@ fn decode(original_file: [u8], contents: Contents, file_size: Size) -> Unpacked 
     crop: contents.crop,
     file_size,
     colors_size: contents.colors.size,
-    tiles: decoded.flatten(),
+    framing_size: parsed.framing_size,
+    padding: decoded.sum(band => band.padding),
+    tiles: decoded.flat_map(band => band.tiles),
   }
 
   Unpacked { finished_file: file, ledger }

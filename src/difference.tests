@@ -67,7 +67,7 @@ test "a forged difference is refused, or gives the right picture" (changes: List
 test "forged sizes are refused before they're used" {
   original = noisy_file(1, 4, 4)
   file = pack(original, original).file
-  honest = container.parse(file)
+  honest = container.parse(file).contents
   forged = each(
     Contents { ..honest, header: "P6 16777216 256 255\n", crop: none },
     Contents { ..honest, header: "P6 4 4 255\n!" },

@@ -1,6 +1,6 @@
 // Accounts for the bytes of a difference file.
 import ./bands { Tile }
-import ./coder
+import ./coder { parts_per_byte }
 import ./crop { Crop }
 import ./picture { Side }
 import ./predictors { Predictor }
@@ -12,21 +12,28 @@ pub data Ledger {
   crop: Crop?,
   file_size: Size,
   colors_size: Size,
+  framing_size: Size,
+  padding: Int,       // at the ends of the bands, in the same unit as a tile's `spent`
   tiles: List<Tile>,  // row by row
 }
 
 pub data Totals { colors: Int, original: Int, neighbors: Int, framing: Int }
 
-// The framing is whatever else the file has: its header, its checksums and the ends of its streams.
+// Each line is counted by itself, and none is taken from the file's size. The tiles' lines are
+// rounded down to whole bytes, and what that cuts off goes with the padding.
 pub fn Ledger.totals(self) -> Totals {
-  (original, neighbors) = (@bytes_of(:original), @bytes_of(:neighbors))
-  framing = @file_size - @colors_size - original - neighbors
-  Totals { colors: @colors_size, original, neighbors, framing }
+  (original, neighbors) = (@spent_on(:original), @spent_on(:neighbors))
+  loose = @padding + original % parts_per_byte + neighbors % parts_per_byte
+  Totals {
+    colors: @colors_size,
+    original: original / parts_per_byte,
+    neighbors: neighbors / parts_per_byte,
+    framing: @framing_size + loose / parts_per_byte,
+  }
 }
 
-fn Ledger.bytes_of(self, predictor: Predictor) -> Int {
+fn Ledger.spent_on(self, predictor: Predictor) -> Int {
   @tiles.sum(tile => if tile.mode.predictor == predictor { tile.spent } else { 0 })
-    / coder.parts_per_byte
 }
 
 pub fn Ledger.summary(self) -> Text {
