@@ -1,6 +1,6 @@
 import random
+import ./audit
 import ./crop { Crop }
-import ./plain
 import ./studio/sitting { Look, Order }
 
 fn noisy_file(seed: u8, width: picture.Side, height: picture.Side) -> List<u8> {
@@ -96,7 +96,7 @@ test "the plain decoder agrees, on any two small pictures" (
 ) {
   original = noisy_file(u8(Int(seeds.0)), before.0, before.1)
   finished = noisy_file(u8(Int(seeds.1)), after.0, after.1)
-  expect plain.unpack(original, pack(original, finished).file) == finished
+  expect audit.agreed_picture(original, pack(original, finished).file) == finished
 }
 
 // This is two bands high. It has a crop, a mix, and an area that suits each of the six modes.
@@ -130,7 +130,7 @@ test "the plain decoder agrees, on a picture that uses every mode" {
   (original, finished) = patchwork()
   packed = pack(original, finished)
   expect Set.of(packed.ledger.tiles.map(tile => "{tile.mode}")).size == 6
-  expect plain.unpack(original, packed.file) == finished
+  expect audit.agreed_picture(original, packed.file) == finished
 }
 
 fn ledger_for(order: Order) -> Ledger {

@@ -5,12 +5,21 @@ import cursor
 // The range coder. A model is the first share of each symbol, out of 32,768.
 type Model { starts: List<Int> = List.filled_by(17, k => 2048 * k), seen: Int = 0 }
 
-type Stream { bytes: List<u8>, at: Int, offset: i128, range: i128, models: Map<Text, Model> }
+// `bits` adds up the information in what has been read. It comes from each symbol's odds, where the
+// program's count comes from the range.
+type Stream {
+  bytes: List<u8>,
+  at: Int,
+  offset: i128,
+  range: i128,
+  models: Map<Text, Model> = Map(),
+  bits: F64 = 0.0,
+}
 
 fn Stream.new(bytes: [u8]) -> Stream {
   padded = concat([bytes, [0, 0, 0, 0]])
   offset = i128(padded.load_be64(0))
-  Stream { bytes: padded, at: 8, offset, range: i128(u64.max_value()), models: Map() }
+  Stream { bytes: padded, at: 8, offset, range: i128(u64.max_value()) }
 }
 
 fn Stream.refill(edit self) {
@@ -27,6 +36,7 @@ fn Stream.narrow(edit self, context: Str) -> Int {
   while share * i128(model.starts[symbol + 1]) <= @offset { symbol += 1 }
   @offset -= share * i128(model.starts[symbol])
   @range = share * i128(model.starts[symbol + 1] - model.starts[symbol])
+  @bits += (32768.0 / F64(model.starts[symbol + 1] - model.starts[symbol])).log2()
 
   var divisor = 2
   while divisor < 128 and divisor <= 2 * model.seen { divisor *= 2 }
@@ -49,6 +59,7 @@ fn Stream.code(edit self, context: Str) -> Int {
   firsts = [0, 1, 2, 3, 4, 5, 6, 7, 8, 12, 16, 24, 32, 48, 64, 128, 256]
   symbol = @narrow(context)
   @range /= i128(firsts[symbol + 1] - firsts[symbol])
+  @bits += F64(firsts[symbol + 1] - firsts[symbol]).log2()
   place = Int(@offset / @range)
   @offset %= @range
   @refill()
@@ -110,6 +121,16 @@ fn costs_of(errors: [Int; 3]) -> List<Int> {
   }))
 }
 
+pub data Tile { uses_original: Bool, is_exact: Bool, bits: F64 }
+
+// The finished picture's file, and where the difference's bytes went.
+pub data Reading {
+  finished: List<u8>,
+  tiles: List<Tile> = [],
+  colors_size: Int = 0,
+  band_sizes: List<Int> = [],
+}
+
 // It also measures both predictors in each tile, and expects that the cheaper one was used.
 // Modes 0 to 2 use the original, and 3 to 5 the neighbors. Each three are exact, separate and
 // linked.
@@ -118,9 +139,10 @@ fn read_band(
   width: Int,
   rows: Int,
   has_crop: Bool,
+  edit reading: Reading,
   painted: fn(Int, Int, Int) -> Int,
-) -> List<u8> {
-  var stream = Stream.new(bytes), modes: List<Int> = [0], pixels = List<u8>()
+) {
+  var stream = Stream.new(bytes), modes: List<Int> = [0], bits = List<F64>()
   var samples: Grid = Map(), misses: Grid = Map(), codes: Grid = Map()
   columns = (width + 15) / 16
   var costs = List.filled(columns * ((rows + 15) / 16), [0; 4])
@@ -128,6 +150,7 @@ fn read_band(
     if y % 16 == 0 {
       for _ in 0..columns {
         modes.push(stream.symbol("mode after {modes[modes.size - 1]}"))
+        bits.push(replace(edit stream.bits, 0.0))
       }
     }
 
@@ -146,6 +169,7 @@ fn read_band(
         errors[channel] = error_of(recent) + if mode % 3 == 2 { errors[1] } else { 0 }
       }
 
+      bits[tile] += replace(edit stream.bits, 0.0)
       var by_original = [0; 3], by_neighbors = [0; 3]
       for channel in 0..3 {
         first = painted(x, y, channel) + drift(around(misses, x, y, channel))
@@ -154,7 +178,7 @@ fn read_band(
         (by_original[channel], by_neighbors[channel]) = (sample - first, sample - second)
         samples[(x, y, channel)] = sample
         misses[(x, y, channel)] = signed(sample - painted(x, y, channel), 256)
-        pixels.push(u8(sample))
+        reading.finished.push(u8(sample))
       }
 
       for way, cost in costs_of(by_original) + costs_of(by_neighbors) { costs[tile][way] += cost }
@@ -162,10 +186,12 @@ fn read_band(
   }
 
   for tile, cost in costs {
-    expect (modes[1 + tile] < 3) == (has_crop and min(cost[0], cost[1]) <= min(cost[2], cost[3]))
+    mode = modes[1 + tile]
+    expect (mode < 3) == (has_crop and min(cost[0], cost[1]) <= min(cost[2], cost[3]))
+    reading.tiles.push(Tile { uses_original: mode < 3, is_exact: mode % 3 == 0, bits: bits[tile] })
   }
 
-  pixels
+  reading.band_sizes.push(bytes.size)
 }
 
 // Returns the width and the height of a PPM file whose header is short.
@@ -175,29 +201,30 @@ fn size_of(file: [u8]) -> (Int, Int) {
   (numbers[0], numbers[1])
 }
 
-// Returns the finished picture's file. It doesn't look for damage.
-pub fn unpack(original: [u8], file: [u8]) -> List<u8> {
+// It doesn't look for damage.
+pub fn unpack(original: [u8], file: [u8]) -> Reading {
   var rest = cursor.new(file[20..file.size - 8])
-  var finished = copy rest.length_prefixed()
-  (width, height) = size_of(finished)
+  var reading = Reading { finished: rest.length_prefixed() }
+  (width, height) = size_of(reading.finished)
   (original_width, original_height) = size_of(original)
   pixels = original.last_items(3 * original_width * original_height)
   crop = if rest.u8() == 1 { some((rest.varint_size(), rest.varint_size())) } else { none }
-  colors = read_colors(rest.length_prefixed())
+  color_bytes = rest.length_prefixed()
+  reading.colors_size = color_bytes.size
+  colors = read_colors(color_bytes)
   for top in 0..height by 256 {
-    finished.append(
-      read_band(
-        rest.length_prefixed(),
-        width,
-        min(256, height - top),
-        crop is not none,
-        (x, y, channel) => {
-          some((left, upper)) = crop else return 0
-          paint(colors, pixels.chunk((upper + top + y) * original_width + left + x, 3), channel)
-        },
-      )
+    read_band(
+      rest.length_prefixed(),
+      width,
+      min(256, height - top),
+      crop is not none,
+      edit reading,
+      (x, y, channel) => {
+        some((left, upper)) = crop else return 0
+        paint(colors, pixels.chunk((upper + top + y) * original_width + left + x, 3), channel)
+      },
     )
   }
 
-  finished
+  reading
 }

@@ -12,8 +12,8 @@
 // A line of list.txt has a difference, its original, and the SHA-256 of the finished picture.
 import codec
 import sha256
+import ./audit
 import ./difference
-import ./plain
 
 const files = embed "stored/"
 
@@ -42,10 +42,10 @@ test "every stored difference gives its finished picture" {
 }
 
 // This keeps the plain decoder from following a change to the real one.
-test "the plain decoder reads the stored differences too" {
+test "the plain decoder reads the stored differences too, and counts the same bytes" {
   set_time_limit(120s)
   for entry in entries() {
-    expect digest_of(plain.unpack(entry.original, entry.file)) == entry.digest
+    expect digest_of(audit.agreed_picture(entry.original, entry.file)) == entry.digest
   }
 }
 
