@@ -4,6 +4,10 @@
 // that fraction in proportion to how often its model has seen it, so a symbol that's nearly certain
 // costs a small part of a bit.
 
+must not panic
+
+part proofs/models
+
 // A signed byte, renumbered so that small ones come first: 0, -1, 1, -2, 2…
 pub type Code = u8
 
@@ -43,6 +47,8 @@ pub const max_symbols_per_byte = 12_200
 // How likely each symbol is. Symbol s has the shares from starts[s] up to starts[s + 1], and always
 // has at least one.
 pub type Model { starts: [u16; 17], seen: u8 }
+  claim @starts[0] == 0 and @starts[16] == all_shares
+  claim every k in 0..16 { @starts[k] < @starts[k + 1] }
 
 pub fn Model.new() -> Model {
   var starts = [u16(0); 17]
@@ -50,20 +56,48 @@ pub fn Model.new() -> Model {
   Model { starts, seen: 0 }
 }
 
+type Rate = Int where 1 <= it <= 7
+
 // Moves the shares part of the way toward `symbol`: half at first, and 1/128 once it has settled.
 inline fn Model.learn(edit self, symbol: Symbol) {
   rate = min(u64(@seen).bit_width() + 1, 7)
   @seen = min(@seen, 254) + 1
 
+  spec before = @starts
   var starts = [i16(0); 16]
-  for k in 0..16 { starts[k] = i16.wrap(@starts[k]) }
   for k in 0..16 {
-    // Steps are rounded away from zero, or a model would stall short of being certain.
-    gap = certain_starts[symbol][k] -% starts[k]
-    starts[k] = starts[k] +% (gap >> rate) +% if gap > 0 { i16(1) } else { 0 }
+    invariant every j in 0..k { starts[j] == i16.wrap(before[j]) }
+
+    starts[k] = i16.wrap(@starts[k])
   }
 
-  for k in 0..16 { @starts[k] = u16.wrap(starts[k]) }
+  for k in 0..16 {
+    invariant every j in 0..k { starts[j] == next_start(before, symbol, rate, j) }
+    invariant every j in k..16 { starts[j] == i16.wrap(before[j]) }
+
+    starts[k] = moved(starts[k], certain_starts[symbol][k], rate)
+  }
+
+  for k in 0..16 {
+    invariant every j in 0..k { @starts[j] == u16.wrap(starts[j]) }
+    invariant @starts[16] == all_shares
+
+    @starts[k] = u16.wrap(starts[k])
+  }
+
+  prove every k in 0..16 { @starts[k] < @starts[k + 1] } by {
+    keeps_a_share(before, symbol, rate, k)
+  }
+
+  proof keeps_a_share(before, symbol, rate, 0)
+}
+
+// A step is rounded away from zero, or a model would stall short of being certain.
+inline fn moved(start: i16, goal: i16, rate: Rate) -> i16 {
+  claim if start >= 0 and goal >= 0 { min(start, goal) <= result <= max(start, goal) } by bits
+
+  gap = goal -% start
+  start +% (gap >> rate) +% if gap > 0 { i16(1) } else { 0 }
 }
 
 // For each symbol, the starts of a model that has seen nothing else.
@@ -81,6 +115,9 @@ fn starts_when_certain() -> [[i16; 16]; 16] {
 }
 
 inline fn Model.symbol_at(self, share: u16) -> Symbol {
+  proved require share < all_shares
+  claim @starts[result] <= share < @starts[result + 1]
+
   var passed = u16(0)
   for k in 0..16 {
     passed |= if @starts[k] <= share { u16(1) << k } else { 0 }
@@ -93,6 +130,7 @@ inline fn Model.symbol_at(self, share: u16) -> Symbol {
 const min_range: u64 = 1 << 32
 
 pub type Writer { bytes: List<u8> = [], low: u64 = 0, range: u64 = u64.max_value() }
+  claim @range >= min_range
 
 pub fn Writer.new() -> Writer { Writer {} }
 
@@ -106,10 +144,13 @@ pub inline fn Writer.put_code(edit self, edit model: Model, code: Code) {
 }
 
 inline fn Writer.put(edit self, edit model: Model, symbol: Symbol, place: u8, bits: PlainBits) {
+  proved require Int(place) < 1 << bits
+
   share = @range >> share_bits
   start = model.starts[symbol]
+  proof narrows(@range, start, model.starts[symbol + 1], bits, place)
   @range = (share * u64(model.starts[symbol + 1] - start)) >> bits
-  @raise_low(share * u64(start) + @range * u64(place))
+  raise(edit @bytes, edit @low, share * u64(start) + @range * u64(place))
   model.learn(symbol)
   if @range < min_range {
     @bytes.put_be32(u32(@low >> 32))
@@ -118,9 +159,10 @@ inline fn Writer.put(edit self, edit model: Model, symbol: Symbol, place: u8, bi
   }
 }
 
-inline fn Writer.raise_low(edit self, amount: u64) {
-  @low = @low +% amount
-  if @low < amount { carry(edit @bytes) }
+// Adds to the number whose last 64 bits are `low`.
+inline fn raise(edit bytes: [u8], edit low: u64, amount: u64) {
+  low = low +% amount
+  if low < amount { carry(edit bytes) }
 }
 
 // Adds 1 to the number that has been written so far.
@@ -134,13 +176,15 @@ fn carry(edit bytes: [u8]) {
 // Ends the stream with a fraction that's in the range and whose last word is zero, and omits that.
 pub fn Writer.finish(take self) -> List<u8> {
   var writer = self
-  writer.raise_low(min_range - 1)
+  raise(edit writer.bytes, edit writer.low, min_range - 1)
   writer.bytes.put_be32(u32(writer.low >> 32))
   writer.bytes
 }
 
 // `offset` is how far the stream's fraction is above the low end of the range.
 pub type Reader { bytes: [u8], at: Size, offset: u64, range: u64 }
+  claim @range >= min_range
+  claim 8 <= @at <= @bytes.size + 4
 
 pub fn Reader.new(bytes: [u8]) -> Reader fails BadStream {
   offset = (word_at(bytes, 0) << 32) | word_at(bytes, 4)
@@ -154,47 +198,52 @@ inline fn word_at(bytes: [u8], at: Size) -> u64 fails BadStream {
 }
 
 pub inline fn Reader.next_symbol(edit self, edit model: Model) -> Symbol fails BadStream {
-  symbol = @narrow(edit model)
-  @refill()
-  symbol
+  @next(edit model, false).0
 }
 
 pub inline fn Reader.next_code(edit self, edit model: Model) -> Code fails BadStream {
-  symbol = @narrow(edit model)
-  var code = first_codes[symbol]
-  bits = plain_bits[symbol]
-  if bits > 0 {
-    @range >>= bits
-    place = @offset / @range
-    if place >> bits != 0 { fail BadStream {} }
-    @offset -= place * @range
-    code += u8(place)
-  }
-
-  @refill()
-  code
+  (symbol, place) = @next(edit model, true)
+  first_codes[symbol] + place
 }
 
-// Finds the symbol whose shares hold the stream's fraction, and narrows the range to them.
-inline fn Reader.narrow(edit self, edit model: Model) -> Symbol fails BadStream {
+// Finds the symbol whose shares hold the stream's fraction, and then any place in its group, and
+// narrows the range to them.
+inline fn Reader.next(edit self, edit model: Model, is_code: Bool) -> (Symbol, u8) fails BadStream {
+  claim if succeeds { Int(result.1) < 1 << plain_bits[result.0] }
+
   share = @range >> share_bits
   found = @offset / share
   if found >= all_shares { fail BadStream {} }
 
   symbol = model.symbol_at(u16(found))
   start = model.starts[symbol]
-  @offset -= share * u64(start)
-  @range = share * u64(model.starts[symbol + 1] - start)
+  proof narrows(
+    @range,
+    start,
+    model.starts[symbol + 1],
+    if is_code { plain_bits[symbol] } else { 0 },
+    0,
+  )
+  var offset = @offset - share * u64(start), range = share * u64(model.starts[symbol + 1] - start)
   model.learn(symbol)
-  symbol
-}
 
-inline fn Reader.refill(edit self) fails BadStream {
-  if @range < min_range {
-    @offset = (@offset << 32) | word_at(@bytes, @at)
-    @range <<= 32
+  var place = u64(0)
+  bits = if is_code { plain_bits[symbol] } else { 0 }
+  if bits > 0 {
+    range >>= bits
+    place = offset / range
+    if place >> bits != 0 { fail BadStream {} }
+    offset -= place * range
+  }
+
+  if range < min_range {
+    offset = (offset << 32) | word_at(@bytes, @at)
+    range <<= 32
     @at += 4
   }
+
+  (@offset, @range) = (offset, range)
+  (symbol, u8(place))
 }
 
 // `Reader.position` counts in parts of a bit, and a byte has this many.
