@@ -182,11 +182,14 @@ pub fn Writer.finish(take self) -> List<u8> {
 }
 
 // `offset` is how far the stream's fraction is above the low end of the range.
-pub type Reader { bytes: [u8], at: Size, offset: u64, range: u64 }
+pub type Reader { pub readonly bytes: [u8], at: Size, offset: u64, range: u64 }
   claim @range >= min_range
   claim 8 <= @at <= @bytes.size + 4
+  claim every method { @bytes == old @bytes and @position() >= old @position() }
 
 pub fn Reader.new(bytes: [u8]) -> Reader fails BadStream {
+  claim if succeeds { result.bytes == bytes and result.position() == 0 }
+
   offset = (word_at(bytes, 0) << 32) | word_at(bytes, 4)
   Reader { bytes, at: 8, offset, range: u64.max_value() }
 }
@@ -236,6 +239,7 @@ inline fn Reader.next(edit self, edit model: Model, is_code: Bool) -> (Symbol, u
     offset -= place * range
   }
 
+  proof narrower_is_further(@range, range)
   if range < min_range {
     offset = (offset << 32) | word_at(@bytes, @at)
     range <<= 32
@@ -252,9 +256,18 @@ pub const parts_per_byte = 8 * 256
 // Returns how much of the stream the symbols so far have used up. It takes the logarithm of the
 // range as a straight line between powers of two, so it's within a tenth of a bit.
 pub inline fn Reader.position(self) -> Int {
-  zeros = @range.leading_zeros()
-  fraction = Int((@range <<% zeros) >> 55) - 256
-  (@at - 8) * parts_per_byte + 256 * zeros + 255 - fraction
+  claim 0 <= result < @bytes.size * parts_per_byte
+
+  (@at - 8) * parts_per_byte + narrowness(@range)
+}
+
+// How many times a range has been halved, in parts of a bit.
+inline fn narrowness(range: u64) -> Int {
+  claim if range >= min_range { 0 <= result < 4 * parts_per_byte } by bits
+
+  zeros = range.leading_zeros()
+  fraction = Int((range <<% zeros) >> 55) - 256
+  256 * zeros + 255 - fraction
 }
 
 // Returns how much of the stream is past the position. At the end, that's the last word's padding.
@@ -262,5 +275,7 @@ pub fn Reader.unused(self) -> Int { @bytes.size * parts_per_byte - @position() }
 
 // Fails if the stream has bytes that weren't needed.
 pub fn Reader.finish(self) fails BadStream {
+  claim if succeeds { @unused() <= 4 * parts_per_byte }
+
   if @at != @bytes.size + 4 { fail BadStream {} }
 }

@@ -37,6 +37,10 @@ pub data Contents {
 // The framing is the signature, the checksums, the PPM header, the crop and the sections' sizes.
 pub data Parsed { contents: Contents, framing_size: Size }
 
+pub spec fn Parsed.size(self) -> Int {
+  @framing_size + @contents.colors.size + @contents.bands.sum(band => band.size)
+}
+
 pub type Problem = not_a_difference | damaged
 
 pub fn checksum(bytes: [u8]) -> u64 { xxh.xxh64(bytes, 0) }
@@ -68,6 +72,9 @@ pub fn parse(file: [u8]) -> Parsed fails Problem {
   claim if succeeds { file.le64(4) == result.contents.original_checksum }
   claim if succeeds { file.le64(12) == result.contents.finished_checksum }
 
+  // Every byte is counted once.
+  claim if succeeds { result.size() == file.size }
+
   if not file.starts_with(signature) { fail :not_a_difference }
   end = file.size - checksum_size
   if end < sections_at or file.load_le64(end) != checksum(file[..end]) { fail :damaged }
@@ -78,7 +85,13 @@ pub fn parse(file: [u8]) -> Parsed fails Problem {
   var framing_size: Size = end - rest.remaining() + checksum_size
   colors = section(edit rest, edit framing_size)
   var bands = List<[u8]>()
-  while not rest.is_at_end() { bands.push(section(edit rest, edit framing_size)) }
+  while not rest.is_at_end() {
+    invariant framing_size + colors.size + bands.sum(band => band.size) + rest.remaining()
+      == file.size
+
+    bands.push(section(edit rest, edit framing_size))
+  }
+
   contents = Contents {
     original_checksum: file.load_le64(original_checksum_at),
     finished_checksum: file.load_le64(finished_checksum_at),

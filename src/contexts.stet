@@ -36,8 +36,13 @@ pub type Contexts {
   errors: List<[ChannelModels; 3]>,  // by the tile's mode, and then the channel
   codes: Rows,
 }
+  claim @errors.size == all_modes.size and @codes.has_stride(@stride())
+
+pub spec fn Contexts.stride(self) -> Int { @codes.current.size - 2 * margin }
 
 pub fn Contexts.new(width: Size) -> Contexts {
+  claim result.stride() == 3 * width
+
   Contexts {
     modes: [Model.new(); 6],
     previous_mode: 0,
@@ -84,8 +89,15 @@ pub simd fn Contexts.next_errors(
   start: Size,
   edit errors: [u8],
 ) {
+  proved require start + errors.size <= @stride()
+  claim never panics
+  claim @stride() == old @stride()
+  claim reader.bytes == old reader.bytes and reader.position() >= old reader.position()
+
   if mode.form is :exact { errors.fill(0) }
   @each_code(mode, start, errors.size, (edit model, at, base) => {
+    invariant reader.bytes == old reader.bytes and reader.position() >= old reader.position()
+
     code = reader.next_code(edit model)
     errors[at] = coder.from_code(code) +% base
     code

@@ -1,7 +1,7 @@
 // Makes a difference file from two pictures, and gets the finished one back from it.
 import parallel
 import xxh
-import ./bands { Source }
+import ./bands { Source, Spending }
 import ./coder
 import ./colors { Adjustment, Painter }
 import ./container { Contents, Parsed }
@@ -9,7 +9,7 @@ import ./learn
 import ./ledger { Ledger }
 import ./locate
 import ./pairs
-import ./picture
+import ./picture { Side }
 import ./tiles
 
 // Why an input can't be used.
@@ -67,6 +67,9 @@ fn encode(original_file: [u8], finished_file: [u8]) -> List<u8> fails Refusal {
 }
 
 pub fn unpack(original_file: [u8], file: [u8]) -> Unpacked fails Refusal {
+  // No two files can crash it, even if the difference is forged with good checksums.
+  claim never panics
+
   // The original has the checksum that the file records, and so does the picture that's returned.
   claim if succeeds { file.le64(4) == xxh.xxh64(original_file, 0) }
   claim if succeeds { file.le64(12) == xxh.xxh64(result.finished_file, 0) }
@@ -94,6 +97,9 @@ pub fn unpack(original_file: [u8], file: [u8]) -> Unpacked fails Refusal {
 
 // The contents have a good checksum, but may be forged. Any failure here means that they are.
 fn decode(original_file: [u8], parsed: Parsed, file_size: Size) -> Unpacked {
+  proved require parsed.size() == file_size
+  claim never panics
+
   contents = parsed.contents
   original = picture.parse(original_file)
   picture.Header { width, height, size: header_size } = picture.parse_header(contents.header)
@@ -102,6 +108,10 @@ fn decode(original_file: [u8], parsed: Parsed, file_size: Size) -> Unpacked {
   if contents.bands.size != height.ceil_div(bands.height) { fail Refusal.damaged }
 
   // A few forged bytes mustn't make us allocate a picture that they couldn't describe.
+  prove every n in 0..=contents.bands.size {
+    0 <= contents.bands[..n].sum(stream => stream.size) <= file_size
+  }
+
   tile_count = tiles.count(width) * tiles.count(height)
   if tile_count.ceil_div(coder.max_symbols_per_byte) > contents.bands.sum(stream => stream.size) {
     fail Refusal.damaged
@@ -111,14 +121,10 @@ fn decode(original_file: [u8], parsed: Parsed, file_size: Size) -> Unpacked {
   source = Source { original, crop: contents.crop, painter }
   var file = List.filled(header_size + 3 * width * height, u8(0))
   file[..header_size].copy_from(contents.header)
-  bounds = List.filled_by(contents.bands.size + 1, band => {
-    header_size + 3 * width * min(band * bands.height, height)
-  })
+  decoded = decode_bands(source, width, height, contents.bands, edit file[header_size..])
 
-  decoded = parallel.map_parts(edit file, bounds, (band, edit pixels) => {
-    bands.decode(source, width, band * bands.height, contents.bands[band], edit pixels)
-  })
-
+  prove every band in decoded { 0 < band.padding <= 8192 }
+  prove decoded.size <= 65536
   ledger = Ledger {
     width,
     height,
@@ -131,4 +137,30 @@ fn decode(original_file: [u8], parsed: Parsed, file_size: Size) -> Unpacked {
   }
 
   Unpacked { finished_file: file, ledger }
+}
+
+fn decode_bands(
+  source: Source,
+  width: Side,
+  height: Side,
+  streams: [[u8]],
+  edit pixels: [u8],
+) -> List<Spending> fails coder.BadStream {
+  proved require source.covers(width, height) and pixels.size == 3 * width * height
+  proved require streams.size == height.ceil_div(bands.height)
+  claim never panics
+  claim if succeeds {
+    result.size == streams.size
+      and every band, spending in result { spending.is_for(streams[band]) }
+  }
+
+  band_size = 3 * width * bands.height
+  var decoded = List.filled(streams.size, Spending { tiles: [], padding: 0 })
+  parallel.each_index(streams.size, band => {
+    edit part = pixels.chunk_up_to(band, band_size)
+    prove part.size == 3 * width * (min((band + 1) * bands.height, height) - band * bands.height)
+    decoded[band] = bands.decode(source, width, band * bands.height, streams[band], edit part)
+  })
+
+  decoded
 }

@@ -25,8 +25,14 @@ inline fn drift(left: u8, corner: u8, above: u8, ahead: u8) -> u8 {
 
 // What the predictors remember. A miss is a finished sample minus the painted one.
 pub type History { finished: Rows, misses: Rows }
+  claim @finished.has_stride(@stride()) and @misses.has_stride(@stride())
+  claim every method { @stride() == old @stride() }
+
+pub spec fn History.stride(self) -> Int { @finished.current.size - 2 * margin }
 
 pub fn History.new(width: Size) -> History {
+  claim result.stride() == 3 * width
+
   History { finished: Rows.new(width), misses: Rows.new(width) }
 }
 
@@ -72,6 +78,8 @@ simd fn neighbor_errors(above: [u8], row: [u8], edit errors: [u8]) {
 // to the left has to be rebuilt already.
 pub fn History.rebuild(edit self, predictor: Predictor, start: Size, painted: [u8], errors: [u8]) {
   require painted.size == errors.size
+  proved require start + errors.size <= @stride()
+  claim never panics
 
   end = start + errors.size + 2 * margin
   edit row = @finished.current[start..end]

@@ -6,6 +6,11 @@ pub const margin = 3
 
 pub data Rows { above: List<u8>, current: List<u8> }
 
+// Whether both rows are for a picture with this many bytes in a row.
+pub spec fn Rows.has_stride(self, stride: Int) -> Bool {
+  stride >= 0 and @above.size == stride + 2 * margin and @current.size == stride + 2 * margin
+}
+
 // The first row has zeros above it.
 pub fn Rows.new(width: Size) -> Rows {
   blank = List.filled(3 * width + 2 * margin, u8(0))

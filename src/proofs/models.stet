@@ -49,3 +49,11 @@ proof fn narrows(range: u64, start: u16, end: u16, bits: PlainBits, place: u8) {
   prove width * (1 << bits) <= share * (end - start) by { cases bits }
   mul_monotonic(place + 1, 1 << bits, width)
 }
+
+// A reader's position never goes back, and reading another word doesn't move it.
+proof fn narrower_is_further(wide: u64, narrow: u64) {
+  require 0 < narrow <= wide
+  claim narrowness(wide) <= narrowness(narrow) by bits
+  claim narrow >= min_range
+    or narrowness(narrow <<% 32) == narrowness(narrow) - 4 * parts_per_byte by bits
+}
