@@ -95,6 +95,18 @@ pub spec fn Spending.is_for(self, stream: [u8]) -> Bool {
     and every tile in @tiles { tile.spent >= 0 }
 }
 
+// What's true of each band is true of them all together.
+pub proof fn spendings_add_up(spendings: [Spending], streams: [[u8]]) {
+  require spendings.size == streams.size
+  require every band, spending in spendings { spending.is_for(streams[band]) }
+  claim spent_by(spendings.flat_map(band => band.tiles)) + spendings.sum(band => band.padding)
+    == streams.sum(stream => stream.size) * coder.parts_per_byte
+
+  if streams.size > 0 {
+    spendings_add_up(spendings[..streams.size - 1], streams[..streams.size - 1])
+  }
+}
+
 // Decodes the band that starts at row `top` into `pixels`.
 pub fn decode(source: Source, width: Side, top: Size, stream: [u8], edit pixels: [u8]) -> Spending
     fails coder.BadStream {

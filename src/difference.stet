@@ -30,6 +30,10 @@ pub fn pack(original_file: [u8], finished_file: [u8]) -> Packed fails Refusal {
     unpack(original_file, result.file).finished_file == finished_file
   }
 
+  claim if succeeds {
+    result.ledger.file_size == result.file.size and result.ledger.is_balanced()
+  }
+
   file = encode(original_file, finished_file)
 
   // The finished picture may be deleted once it's packed, so a bug mustn't get as far as a file.
@@ -79,6 +83,11 @@ pub fn unpack(original_file: [u8], file: [u8]) -> Unpacked fails Refusal {
     file.size >= 8 and file.le64(file.size - 8) == xxh.xxh64(file[..file.size - 8], 0)
   }
 
+  // The map accounts for every byte.
+  claim if succeeds {
+    result.ledger.file_size == file.size and result.ledger.is_balanced()
+  }
+
   parsed = container.parse(file) catch problem {
     fail match problem {
       :not_a_difference => Refusal.not_a_difference
@@ -99,6 +108,9 @@ pub fn unpack(original_file: [u8], file: [u8]) -> Unpacked fails Refusal {
 fn decode(original_file: [u8], parsed: Parsed, file_size: Size) -> Unpacked {
   proved require parsed.size() == file_size
   claim never panics
+  claim if succeeds {
+    result.ledger.file_size == file_size and result.ledger.is_balanced()
+  }
 
   contents = parsed.contents
   original = picture.parse(original_file)
@@ -125,6 +137,7 @@ fn decode(original_file: [u8], parsed: Parsed, file_size: Size) -> Unpacked {
 
   prove every band in decoded { 0 < band.padding <= 8192 }
   prove decoded.size <= 65536
+  proof bands.spendings_add_up(decoded, contents.bands)
   ledger = Ledger {
     width,
     height,

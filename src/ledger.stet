@@ -17,11 +17,23 @@ pub data Ledger {
   tiles: List<Tile>,  // row by row
 }
 
+// Whether the parts come to the file's size, to the last part of a bit.
+pub spec fn Ledger.is_balanced(self) -> Bool {
+  (@colors_size + @framing_size) * parts_per_byte + bands.spent_by(@tiles) + @padding
+      == @file_size * parts_per_byte
+    and @padding >= 0
+    and every tile in @tiles { tile.spent >= 0 }
+}
+
 pub data Totals { colors: Int, original: Int, neighbors: Int, framing: Int }
 
 // Each line is counted by itself, and none is taken from the file's size. The tiles' lines are
 // rounded down to whole bytes, and what that cuts off goes with the padding.
 pub fn Ledger.totals(self) -> Totals {
+  claim if @is_balanced() {
+    result.colors + result.original + result.neighbors + result.framing == @file_size
+  }
+
   (original, neighbors) = (@spent_on(:original), @spent_on(:neighbors))
   loose = @padding + original % parts_per_byte + neighbors % parts_per_byte
   Totals {
