@@ -4,6 +4,9 @@
 // surroundings, which no tone curve alters. Retouched and replaced areas agree by chance alone, and
 // add nothing to any position's score. Every position is tried on shrunken copies of the pictures,
 // and the best few are followed through larger copies, down to a single pixel.
+//
+// Stripes agree at many positions, and a negative disagrees at the right one. So the answer is
+// checked against the pictures' grain, and if that doesn't match, the grain itself is searched for.
 import parallel
 import ./crop { Crop }
 import ./picture { Picture, Side }
@@ -23,7 +26,23 @@ pub fn find_crop(original: Picture, finished: Picture) -> Crop? {
     return Crop { x: 0, y: 0 }
   }
 
-  best_matches(Plane.of(original), Plane.of(finished))[0].crop
+  (whole, part) = (Plane.of(original), Plane.of(finished))
+  checked_by_grain(whole, part, best_matches(whole, part)[0].crop)
+}
+
+// Returns the likely crop, unless the grain matches somewhere else and not there.
+fn checked_by_grain(whole: Plane, part: Plane, likely: Crop) -> Crop {
+  probes = part.grain_probes()
+
+  // This is six standard deviations above chance.
+  convincing = 6 * probes.size.isqrt()
+  if whole.score(probes, likely, :grain) >= convincing { return likely }
+
+  // This search is at full size, so it uses only some of the probes.
+  few = probes.chunks(probes.size / 400 + 1).map(run => run[0])
+  best = search_everywhere(whole, part, few, :grain).max_by(found => found.score)
+    else panic("some row's best isn't beaten")
+  if whole.score(probes, best.crop, :grain).abs() >= convincing { best.crop } else { likely }
 }
 
 data Match { crop: Crop, score: Int }
@@ -32,7 +51,7 @@ data Match { crop: Crop, score: Int }
 fn best_matches(whole: Plane, part: Plane) -> List<Match> {
   probes = part.probes()
   var matches = if min(part.width, part.height) / 2 < smallest_side {
-    search_everywhere(whole, part, probes)
+    search_everywhere(whole, part, probes, :detail)
   } else {
     rough = best_matches(whole.halved(), part.halved())
     parallel.map(rough, near => search_near(whole, part, probes, 2 * near.crop.x, 2 * near.crop.y))
@@ -95,8 +114,27 @@ inline fn Plane.detail(self, x: Int, y: Int) -> Int {
   4 * Int(@values[at]) - across - down
 }
 
-// A pixel of the finished picture that's brighter (1) or darker (-1) than its surroundings.
+// How much brighter a pixel is than the one to its left.
+inline fn Plane.grain(self, x: Int, y: Int) -> Int {
+  Int(@values[y * @width + x]) - Int(@values[y * @width + x - 1])
+}
+
+type Cue = detail | grain
+
+inline fn Plane.sign(self, x: Int, y: Int, cue: Cue) -> Int {
+  match cue {
+    :detail => @detail(x, y).sign()
+    :grain => @grain(x, y).sign()
+  }
+}
+
+// A pixel of the finished picture that's brighter (1) or darker (-1), by one of the cues.
 data Probe { x: Int, y: Int, sign: Int }
+
+// A probe scores 1 if the original agrees with it, and -1 if it says the opposite.
+inline fn Plane.score(self, probes: [Probe], crop: Crop, cue: Cue) -> Int {
+  probes.sum(probe => probe.sign * @sign(crop.x + probe.x, crop.y + probe.y, cue))
+}
 
 // Picks the pixel with the most detail from the corner of each cell of the grid.
 fn Plane.probes(self) -> List<Probe> {
@@ -120,6 +158,28 @@ fn Plane.probes(self) -> List<Probe> {
   probes
 }
 
+// Picks one of the fainter steps in brightness from each cell, since the strong ones may be
+// stripes.
+fn Plane.grain_probes(self) -> List<Probe> {
+  var probes = List<Probe>()
+  for (top, bottom) in cells(@height) {
+    for (left, right) in cells(@width) {
+      var steps = List<Probe>()
+      for y in top..bottom {
+        for x in left..right {
+          sign = @sign(x, y, :grain)
+          if sign != 0 { steps.push(Probe { x, y, sign }) }
+        }
+      }
+
+      steps.sort_by_int(step => @grain(step.x, step.y).abs())
+      if steps.get(steps.size / 4) is some(faint) { probes.push(faint) }
+    }
+  }
+
+  probes
+}
+
 // Divides a side into `grid` cells, and returns the start and end of the first 8 pixels of each.
 fn cells(side: Side) -> List<(Int, Int)> {
   inner = max(side - 2 * reach, 0)
@@ -129,14 +189,13 @@ fn cells(side: Side) -> List<(Int, Int)> {
   })
 }
 
-// Returns the best position within two pixels of (x, y). A probe scores 1 if the original agrees
-// with it, and -1 if it says the opposite.
+// Returns the best position within two pixels of (x, y).
 fn search_near(whole: Plane, part: Plane, probes: [Probe], x: Int, y: Int) -> Match {
   var matches = List<Match>()
   for top in nearby(y, whole.height - part.height) {
     for left in nearby(x, whole.width - part.width) {
-      score = probes.sum(probe => probe.sign * whole.detail(left + probe.x, top + probe.y).sign())
-      matches.push(Match { crop: Crop { x: left, y: top }, score })
+      crop = Crop { x: left, y: top }
+      matches.push(Match { crop, score: whole.score(probes, crop, :detail) })
     }
   }
 
@@ -148,18 +207,23 @@ fn nearby(middle: Int, last: Int) -> List<Int> {
   List.filled_by(min(middle + 2, last) - first + 1, step => first + step)
 }
 
-// Scores every position as `search_near` does. It returns each row's best, unless the row above or
+// Scores every position as `Plane.score` does. It returns each row's best, unless the row above or
 // below beats it, so that one broad peak can't crowd out the others.
-fn search_everywhere(whole: Plane, part: Plane, probes: [Probe]) -> List<Match> {
+fn search_everywhere(whole: Plane, part: Plane, probes: [Probe], cue: Cue) -> List<Match> {
   signs = Plane.filled_by(whole.width, whole.height, (y, edit row) => {
     if y < reach or y >= whole.height - reach { return }
-    for x in reach..whole.width - reach { row[x] = u8.wrap(whole.detail(x, y).sign()) }
+    for x in reach..whole.width - reach { row[x] = u8.wrap(whole.sign(x, y, cue)) }
   })
 
   rows = parallel.filled_by(whole.height - part.height + 1, y => {
     var scores = List.filled(whole.width - part.width + 1, i16(0))
     for probe in probes {
       add_votes(signs.row(y + probe.y)[probe.x..], i16(probe.sign), edit scores)
+    }
+
+    // A negative's grain is reversed.
+    if cue is :grain {
+      for edit score in scores { score = i16(score.abs()) }
     }
 
     x = scores.find_max_by(score => score) else panic("there's at least one position")

@@ -1,4 +1,5 @@
 import random
+import ./studio/scenes { Grade, Style, Texture }
 import ./studio/sitting { Look, Order }
 
 fn crop_found(original_file: [u8], order: Order) -> Crop? {
@@ -20,6 +21,18 @@ test "a crop is found in each corner" {
   original_file = sitting.photograph(101, 111)
   (x, y) = (each(0, 20), each(0, 30))
   expect crop_found(original_file, Order { x, y, width: 81, height: 81 }) == Crop { x, y }
+}
+
+test "a crop is found among stripes that drown out the rest, and in a negative" {
+  (texture, style) = each(
+    (Texture.striped, Style.untouched),
+    (Texture.striped, Style.mix),
+    (Texture.fine_grain, Style.negative),
+  )
+  original_file = scenes.scene(each(u64(8), 72), 160, 200, :flat, texture)
+  original = picture.parse(original_file)
+  finished_file = Grade.new(1, style).finish(original, 27, 41, 100, 120)
+  expect find_crop(original, picture.parse(finished_file)) == Crop { x: 27, y: 41 }
 }
 
 type Offset = Int where 0 <= it <= 12

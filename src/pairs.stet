@@ -16,18 +16,29 @@ const wanted_patches = 1 << 14
 pub fn collect(original: Picture, crop: Crop, finished: Picture) -> List<Pair> {
   spacing = max((finished.width * finished.height / wanted_patches).isqrt(), side)
   (across, down) = (finished.width - side + spacing, finished.height - side + spacing)
-  parallel
-    .filled_by(down / spacing, row => {
-      var pairs = List<Pair>()
-      for column in 0..across / spacing {
-        patch = patch_at(original, crop, finished, column * spacing, row * spacing)
-        if shows_same_detail(patch) { pairs.extend(patch) }
+  rows = parallel.filled_by(down / spacing, row => {
+    var same = List<Pair>(), reversed = List<Pair>()
+    for column in 0..across / spacing {
+      patch = patch_at(original, crop, finished, column * spacing, row * spacing)
+      match compare_detail(patch) {
+        :same => same.extend(patch)
+        :reversed => reversed.extend(patch)
+        :unrelated => {}
       }
+    }
 
-      pairs
-    })
-    .flatten()
+    Found { same, reversed }
+  })
+
+  // Reversed patches are only there by chance, unless the picture is a negative.
+  if rows.sum(row => row.reversed.size) > rows.sum(row => row.same.size) {
+    rows.flat_map(row => row.reversed)
+  } else {
+    rows.flat_map(row => row.same)
+  }
 }
+
+data Found { same: List<Pair>, reversed: List<Pair> }
 
 type Patch = [Pair; side * side]
 
@@ -45,8 +56,10 @@ fn patch_at(original: Picture, crop: Crop, finished: Picture, x: Int, y: Int) ->
   patch
 }
 
-// Whether the changes in brightness from pixel to pixel have a correlation above 0.7.
-fn shows_same_detail(patch: Patch) -> Bool {
+type Likeness = same | reversed | unrelated
+
+// Tests whether the changes in brightness from pixel to pixel have a correlation beyond ±0.7.
+fn compare_detail(patch: Patch) -> Likeness {
   var products = 0, original_squares = 0, finished_squares = 0
   for line in 0..side {
     for step in 1..side {
@@ -61,7 +74,8 @@ fn shows_same_detail(patch: Patch) -> Bool {
     }
   }
 
-  products > 0 and 2 * products * products > original_squares * finished_squares
+  if 2 * products * products <= original_squares * finished_squares { return :unrelated }
+  if products > 0 { :same } else { :reversed }
 }
 
 fn brightness(pixel: [u8; 3]) -> Int { Int(pixel[0]) + 2 * Int(pixel[1]) + Int(pixel[2]) }

@@ -19,6 +19,18 @@ test "pairs come from what was kept, and not from what was replaced" {
   }
 }
 
+test "reversed detail is used only if there's more of it" {
+  var rng = random.new(1)
+  original = Picture { width: 4, height: 12, header: [], pixels: rng.bytes(3 * 4 * 12) }
+  reversed_patches = each(1, 2)
+  var pixels = copy original.pixels
+  for edit sample in pixels[..3 * 16 * reversed_patches] { sample = 255 - sample }
+
+  pairs = collect(original, Crop { x: 0, y: 0 }, Picture { ..original, pixels })
+  expect pairs.size == 2 * 16
+  expect pairs.all(pair => (pair.finished == pair.original) == (reversed_patches == 1))
+}
+
 test "a picture that's smaller than a patch gives no pairs" {
   tiny = Picture { width: 3, height: 1, header: [], pixels: "abcdefghi" }
   expect collect(tiny, Crop { x: 0, y: 0 }, tiny).is_empty()

@@ -3,7 +3,7 @@
 import random
 import /src/picture { Picture, Side }
 
-type Color = [F64; 3]
+pub type Color = [F64; 3]
 
 // A place in the portrait. y runs from 0 at the top to 1, and x is 0 in the middle.
 data Point { x: F64, y: F64 }
@@ -19,7 +19,7 @@ fn Point.oval(self, x: F64, y: F64, half_width: F64, half_height: F64) -> F64 {
   ((1.0 - distance) * min(half_width, half_height) * 400.0 + 0.5).clamp(0.0, 1.0)
 }
 
-fn blend(under: Color, over: Color, cover: F64) -> Color {
+pub fn blend(under: Color, over: Color, cover: F64) -> Color {
   [
     under[0] + cover * (over[0] - under[0]),
     under[1] + cover * (over[1] - under[1]),
@@ -27,7 +27,7 @@ fn blend(under: Color, over: Color, cover: F64) -> Color {
   ]
 }
 
-fn per_channel(color: Color, change: fn(F64) -> F64) -> Color {
+pub fn per_channel(color: Color, change: fn(F64) -> F64) -> Color {
   [change(color[0]), change(color[1]), change(color[2])]
 }
 
@@ -76,7 +76,7 @@ fn with_grain(color: Color, edit rng: random.Rng) -> Color {
   per_channel(color, sample => sample + shared + 4.0 * (rng.float() - 0.5))
 }
 
-fn draw(
+pub fn draw(
   width: Side,
   height: Side,
   seed: u64,
@@ -110,7 +110,7 @@ pub type Look =
   | film      // a curve, and then less saturation
   | sepia     // a curve, then gray, and then a curve for each channel
 
-fn s_curve(sample: F64, strength: F64) -> F64 {
+pub fn s_curve(sample: F64, strength: F64) -> F64 {
   part = sample.clamp(0.0, 255.0) / 255.0
   255.0 * (part + strength * part * (1.0 - part) * (2.0 * part - 1.0))
 }
