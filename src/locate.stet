@@ -27,22 +27,25 @@ pub fn find_crop(original: Picture, finished: Picture) -> Crop? {
   }
 
   (whole, part) = (Plane.of(original), Plane.of(finished))
-  checked_by_grain(whole, part, best_matches(whole, part)[0].crop)
+  checked_by_grain(whole, part, best_matches(whole, part)[0])
 }
 
-// Returns the likely crop, unless the grain matches somewhere else and not there.
-fn checked_by_grain(whole: Plane, part: Plane, likely: Crop) -> Crop {
+// Returns the likely crop, unless its grain doesn't match and another is plainly better.
+fn checked_by_grain(whole: Plane, part: Plane, likely: Match) -> Crop {
   probes = part.grain_probes()
 
   // This is six standard deviations above chance.
   convincing = 6 * probes.size.isqrt()
-  if whole.score(probes, likely, :grain) >= convincing { return likely }
+  if whole.score(probes, likely.crop, :grain) >= convincing { return likely.crop }
+
+  as_negative = best_matches(whole, part.negative())[0]
+  if as_negative.score > max(2 * likely.score, convincing) { return as_negative.crop }
 
   // This search is at full size, so it uses only some of the probes.
   few = probes.chunks(probes.size / 400 + 1).map(run => run[0])
   best = search_everywhere(whole, part, few, :grain).max_by(found => found.score)
     else panic("some row's best isn't beaten")
-  if whole.score(probes, best.crop, :grain).abs() >= convincing { best.crop } else { likely }
+  if whole.score(probes, best.crop, :grain).abs() >= convincing { best.crop } else { likely.crop }
 }
 
 data Match { crop: Crop, score: Int }
@@ -75,6 +78,10 @@ fn Plane.halved(self) -> Plane {
   Plane.filled_by(@width / 2, @height / 2, (y, edit row) => {
     fill_means(@row(2 * y), @row(2 * y + 1), edit row)
   })
+}
+
+fn Plane.negative(self) -> Plane {
+  Plane { width: @width, height: @height, values: @values.map(value => 255 - value) }
 }
 
 fn Plane.filled_by(width: Side, height: Side, fill_row: pure fn(Int, edit [u8])) -> Plane {
