@@ -6,7 +6,7 @@
 
 must not panic
 
-part proofs/models
+part proofs/intervals, proofs/models, proofs/reading_back
 
 // A signed byte, renumbered so that small ones come first: 0, -1, 1, -2, 2…
 pub type Code = u8
@@ -36,6 +36,10 @@ fn group_of_each_code() -> [u8; 256] {
   var symbols = [u8(0); 256]
   for symbol, first in first_codes { symbols[Int(first)..].fill(u8(symbol)) }
   symbols
+}
+
+inline fn bits_of(symbol: Symbol, is_code: Bool) -> PlainBits {
+  if is_code { plain_bits[symbol] } else { 0 }
 }
 
 const share_bits = 15
@@ -92,6 +96,13 @@ inline fn Model.learn(edit self, symbol: Symbol) {
   proof keeps_a_share(before, symbol, rate, 0)
 }
 
+spec fn Model.after(self, symbol: Symbol) -> Model {
+  opaque
+  var model = self
+  model.learn(symbol)
+  model
+}
+
 // A step is rounded away from zero, or a model would stall short of being certain.
 inline fn moved(start: i16, goal: i16, rate: Rate) -> i16 {
   claim if start >= 0 and goal >= 0 { min(start, goal) <= result <= max(start, goal) } by bits
@@ -130,9 +141,16 @@ inline fn Model.symbol_at(self, share: u16) -> Symbol {
 const min_range: u64 = 1 << 32
 
 pub type Writer { bytes: List<u8> = [], low: u64 = 0, range: u64 = u64.max_value() }
-  claim @range >= min_range
+  claim @range >= min_range and @bytes.size % 4 == 0
 
-pub fn Writer.new() -> Writer { Writer {} }
+  // The fraction stays below 1, so a carry never runs off the front.
+  claim joined(@bytes, @low) + @range <= pow256(@bytes.size) * (1 << 64)
+
+pub fn Writer.new() -> Writer {
+  claim result.interval() == everything()
+
+  Writer {}
+}
 
 pub inline fn Writer.put_symbol(edit self, edit model: Model, symbol: Symbol) {
   @put(edit model, symbol, 0, 0)
@@ -145,6 +163,8 @@ pub inline fn Writer.put_code(edit self, edit model: Model, code: Code) {
 
 inline fn Writer.put(edit self, edit model: Model, symbol: Symbol, place: u8, bits: PlainBits) {
   proved require Int(place) < 1 << bits
+  claim @interval() == (old self).interval().after((old model).step(symbol, place, bits))
+  claim model == (old model).after(symbol)
 
   share = @range >> share_bits
   start = model.starts[symbol]
@@ -153,6 +173,7 @@ inline fn Writer.put(edit self, edit model: Model, symbol: Symbol, place: u8, bi
   raise(edit @bytes, edit @low, share * u64(start) + @range * u64(place))
   model.learn(symbol)
   if @range < min_range {
+    proof one_more_word(@bytes, u32(@low >> 32))
     @bytes.put_be32(u32(@low >> 32))
     @low = @low <<% 32
     @range <<= 32
@@ -161,23 +182,37 @@ inline fn Writer.put(edit self, edit model: Model, symbol: Symbol, place: u8, bi
 
 // Adds to the number whose last 64 bits are `low`.
 inline fn raise(edit bytes: [u8], edit low: u64, amount: u64) {
+  proved require joined(bytes, low) + amount < pow256(bytes.size) * (1 << 64)
+  claim joined(bytes, low) == joined(old bytes, old low) + amount
+
   low = low +% amount
   if low < amount { carry(edit bytes) }
 }
 
 // Adds 1 to the number that has been written so far.
 fn carry(edit bytes: [u8]) {
+  proved require big_endian(bytes) + 1 < pow256(bytes.size)
+  claim big_endian(bytes) == big_endian(old bytes) + 1
+
   for at in reverse 0..bytes.size {
+    invariant big_endian(bytes) + pow256(bytes.size - at) == big_endian(old bytes) + 1
+
+    spec before = bytes
     bytes[at] = bytes[at] +% 1
+    proof one_byte_changed(before, bytes, at)
     if bytes[at] != 0 { return }
   }
 }
 
 // Ends the stream with a fraction that's in the range and whose last word is zero, and omits that.
 pub fn Writer.finish(take self) -> List<u8> {
+  claim (old self).interval().holds(result) and result.size + 4 == (old self).interval().size
+
   var writer = self
   raise(edit writer.bytes, edit writer.low, min_range - 1)
+  proof one_more_word(writer.bytes, u32(writer.low >> 32))
   writer.bytes.put_be32(u32(writer.low >> 32))
+  proof leading_words(writer.bytes, writer.bytes.size)
   writer.bytes
 }
 
@@ -189,12 +224,18 @@ pub type Reader { pub readonly bytes: [u8], at: Size, offset: u64, range: u64 }
 
 pub fn Reader.new(bytes: [u8]) -> Reader fails BadStream {
   claim if succeeds { result.bytes == bytes and result.position() == 0 }
+  claim if everything().holds(bytes) { succeeds and result.interval() == everything() }
 
   offset = (word_at(bytes, 0) << 32) | word_at(bytes, 4)
   Reader { bytes, at: 8, offset, range: u64.max_value() }
 }
 
 inline fn word_at(bytes: [u8], at: Size) -> u64 fails BadStream {
+  claim succeeds == (at + 4 <= bytes.size or at == bytes.size)
+  claim if succeeds {
+    leading(bytes, at + 4) == leading(bytes, at) * (1 << 32) + result
+  }
+
   if bytes.be32(at) is some(word) { return word }
   if at != bytes.size { fail BadStream {} }
   0
@@ -214,24 +255,28 @@ pub inline fn Reader.next_code(edit self, edit model: Model) -> Code fails BadSt
 inline fn Reader.next(edit self, edit model: Model, is_code: Bool) -> (Symbol, u8) fails BadStream {
   claim if succeeds { Int(result.1) < 1 << plain_bits[result.0] }
 
+  // These say what it reads, and `follows` shows that it's what was written.
+  claim if (old self).reads(old model, is_code) succeeds { succeeds }
+  claim if succeeds {
+    result == (old self).reads(old model, is_code)
+      and @interval() == (old self).interval()
+        .after((old model).step(result.0, result.1, bits_of(result.0, is_code)))
+  }
+
+  claim if succeeds { model == (old model).after(result.0) }
+
   share = @range >> share_bits
   found = @offset / share
   if found >= all_shares { fail BadStream {} }
 
   symbol = model.symbol_at(u16(found))
   start = model.starts[symbol]
-  proof narrows(
-    @range,
-    start,
-    model.starts[symbol + 1],
-    if is_code { plain_bits[symbol] } else { 0 },
-    0,
-  )
+  bits = bits_of(symbol, is_code)
+  proof narrows(@range, start, model.starts[symbol + 1], bits, 0)
   var offset = @offset - share * u64(start), range = share * u64(model.starts[symbol + 1] - start)
   model.learn(symbol)
 
   var place = u64(0)
-  bits = if is_code { plain_bits[symbol] } else { 0 }
   if bits > 0 {
     range >>= bits
     place = offset / range
@@ -239,6 +284,10 @@ inline fn Reader.next(edit self, edit model: Model, is_code: Bool) -> (Symbol, u
     offset -= place * range
   }
 
+  spec step = (old model).step(symbol, u8(place), bits)
+  prove range == step.width(@range)
+  prove offset == @offset - step.rise(@range)
+  prove place == (@offset - share * start) / range
   proof narrower_is_further(@range, range)
   if range < min_range {
     offset = (offset << 32) | word_at(@bytes, @at)

@@ -30,6 +30,10 @@ test "the groups cover every code once" {
 
 test "codes read back" (codes: List<Code>) { expect read_back(written(codes), codes.size) == codes }
 
+test "symbols and codes read back, with a model for each context" (message: List<Item>) {
+  expect reads_back(message, [Model.new(); 256])
+}
+
 // Long runs push a model to its extremes, and the code after one gets the narrowest range there is.
 test "long runs and surprises read back" (seed: u8) {
   var rng = random.new(seed), codes = List<Code>()
