@@ -3,6 +3,9 @@
 //
 // Both depend only on pixels that come earlier, and not on which predictor those used, so each tile
 // can choose by itself.
+
+part proofs/rebuilding
+
 import ./rows { Rows, margin }
 
 pub type Predictor =
@@ -30,6 +33,40 @@ pub type History { finished: Rows, misses: Rows }
 
 pub spec fn History.stride(self) -> Int { @finished.current.size - 2 * margin }
 
+// A predictor's error for a byte of the current row.
+pub spec fn History.error_at(self, predictor: Predictor, at: Int) -> u8 {
+  require 0 <= at < @stride()
+
+  match predictor {
+    :original => original_error(@misses.above, @misses.current, at)
+    :neighbors => neighbor_error(@finished.above, @finished.current, at)
+  }
+}
+
+spec fn original_error(above: [u8], misses: [u8], at: Int) -> u8 {
+  require 0 <= at < above.size - 2 * margin, misses.size == above.size
+
+  misses[at + margin] -% drift(misses[at], above[at], above[at + 3], above[at + 6])
+}
+
+spec fn neighbor_error(above: [u8], row: [u8], at: Int) -> u8 {
+  require 0 <= at < above.size - 2 * margin, row.size == above.size
+
+  row[at + margin] -% from_neighbors(row[at], above[at + 3], above[at])
+}
+
+// The painted sample that a byte's miss was measured from.
+pub spec fn History.painted_at(self, at: Int) -> u8 {
+  require 0 <= at < @stride()
+
+  @finished.current[at + margin] -% @misses.current[at + margin]
+}
+
+pub spec fn History.is_same_outside(self, other: History, start: Int, end: Int) -> Bool {
+  @finished.is_same_outside(other.finished, start, end)
+    and @misses.is_same_outside(other.misses, start, end)
+}
+
 pub fn History.new(width: Size) -> History {
   claim result.stride() == 3 * width
 
@@ -44,6 +81,8 @@ pub fn History.next_row(edit self) {
 // Gives the current row its pixels.
 pub simd fn History.set_row(edit self, finished: [u8], painted: [u8]) {
   require painted.size == finished.size
+  claim @row() == finished and @is_same_outside(old self, 0, finished.size)
+  claim every at in 0..finished.size { @painted_at(at) == painted[at] }
 
   edit misses = @misses.row()[..finished.size]
   for at in 0..finished.size { misses[at] = finished[at] -% painted[at] }
@@ -52,6 +91,9 @@ pub simd fn History.set_row(edit self, finished: [u8], painted: [u8]) {
 
 // Works out a predictor's errors for the current row.
 pub fn History.find_errors(self, predictor: Predictor, edit errors: [u8]) {
+  claim errors.size == @stride()
+  claim every at in 0..errors.size { errors[at] == @error_at(predictor, at) }
+
   match predictor {
     :original => original_errors(@misses.above, @misses.current, edit errors)
     :neighbors => neighbor_errors(@finished.above, @finished.current, edit errors)
@@ -60,6 +102,7 @@ pub fn History.find_errors(self, predictor: Predictor, edit errors: [u8]) {
 
 simd fn original_errors(above: [u8], misses: [u8], edit errors: [u8]) {
   require above.size == errors.size + 2 * margin, misses.size == above.size
+  claim every at in 0..errors.size { errors[at] == original_error(above, misses, at) }
 
   for at in 0..errors.size {
     errors[at] = misses[at + margin] -% drift(misses[at], above[at], above[at + 3], above[at + 6])
@@ -68,6 +111,7 @@ simd fn original_errors(above: [u8], misses: [u8], edit errors: [u8]) {
 
 simd fn neighbor_errors(above: [u8], row: [u8], edit errors: [u8]) {
   require above.size == errors.size + 2 * margin, row.size == above.size
+  claim every at in 0..errors.size { errors[at] == neighbor_error(above, row, at) }
 
   for at in 0..errors.size {
     errors[at] = row[at + margin] -% from_neighbors(row[at], above[at + 3], above[at])
@@ -80,6 +124,10 @@ pub fn History.rebuild(edit self, predictor: Predictor, start: Size, painted: [u
   require painted.size == errors.size
   proved require start + errors.size <= @stride()
   claim never panics
+  claim @is_same_outside(old self, start, start + errors.size)
+  claim every at in start..start + errors.size {
+    @error_at(predictor, at) == errors[at - start] and @painted_at(at) == painted[at - start]
+  }
 
   end = start + errors.size + 2 * margin
   edit row = @finished.current[start..end]
@@ -88,6 +136,11 @@ pub fn History.rebuild(edit self, predictor: Predictor, start: Size, painted: [u
     :original => {
       above = @misses.above[start..end]
       for at, error in errors {
+        invariant every k in 0..at {
+          original_error(above, misses, k) == errors[k]
+            and row[k + margin] -% misses[k + margin] == painted[k]
+        }
+
         miss = error +% drift(misses[at], above[at], above[at + 3], above[at + 6])
         misses[at + margin] = miss
         row[at + margin] = painted[at] +% miss
@@ -96,6 +149,11 @@ pub fn History.rebuild(edit self, predictor: Predictor, start: Size, painted: [u
     :neighbors => {
       above = @finished.above[start..end]
       for at, error in errors {
+        invariant every k in 0..at {
+          neighbor_error(above, row, k) == errors[k]
+            and row[k + margin] -% misses[k + margin] == painted[k]
+        }
+
         sample = error +% from_neighbors(row[at], above[at + 3], above[at])
         row[at + margin] = sample
         misses[at + margin] = sample -% painted[at]

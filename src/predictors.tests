@@ -34,6 +34,10 @@ test "rebuilding from the errors gives the pixels, whichever predictors are mixe
   }
 }
 
+test "a row is rebuilt when its last run is short" (row: TestRow) {
+  expect rebuilds_row(History.new(2), History.new(2), row.finished, row.painted, row.predictors, 4)
+}
+
 test "an area that's evenly brightened has no errors inside it" {
   var history = History.new(3), errors = [u8(0); 9]
   for painted in [[u8(5), 90, 17, 200, 3, 44, 8, 8, 120], [u8(70), 1, 33, 9, 150, 61, 0, 99, 2]] {

@@ -11,6 +11,13 @@ pub spec fn Rows.has_stride(self, stride: Int) -> Bool {
   stride >= 0 and @above.size == stride + 2 * margin and @current.size == stride + 2 * margin
 }
 
+// Whether they differ only in the current row's bytes from `start` up to `end`.
+pub spec fn Rows.is_same_outside(self, other: Rows, start: Int, end: Int) -> Bool {
+  @above == other.above and @current.size == other.current.size and every at in 0..@current.size {
+    start + margin <= at < end + margin or @current[at] == other.current[at]
+  }
+}
+
 // The first row has zeros above it.
 pub fn Rows.new(width: Size) -> Rows {
   blank = List.filled(3 * width + 2 * margin, u8(0))
