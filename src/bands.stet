@@ -159,9 +159,7 @@ fn read_modes(
 
   var row = List<Tile>()
   for column in 0..columns {
-    invariant reader.bytes == old reader.bytes and contexts.stride() == old contexts.stride()
     invariant row.size == column and spent_by(row) == reader.position() - old reader.position()
-    invariant every tile in row { tile.spent >= 0 }
 
     before = reader.position()
     mode = contexts.next_mode(edit reader)
@@ -193,9 +191,6 @@ fn read_row(
 
   var errors = [u8(0); tile_bytes]
   for column in 0..row.size {
-    invariant history.stride() == painted.size and contexts.stride() == painted.size
-    invariant reader.bytes == old reader.bytes
-    invariant spent_by(row) - spent_by(old row) == reader.position() - old reader.position()
     invariant every tile in row { 0 <= tile.spent <= reader.position() }
 
     (mode, start) = (row[column].mode, column * tile_bytes)

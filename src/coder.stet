@@ -69,31 +69,17 @@ inline fn Model.learn(edit self, symbol: Symbol) {
 
   spec before = @starts
   var starts = [i16(0); 16]
-  for k in 0..16 {
-    invariant every j in 0..k { starts[j] == i16.wrap(before[j]) }
-
-    starts[k] = i16.wrap(@starts[k])
-  }
+  for k in 0..16 { starts[k] = i16.wrap(@starts[k]) }
 
   for k in 0..16 {
-    invariant every j in 0..k { starts[j] == next_start(before, symbol, rate, j) }
-    invariant every j in k..16 { starts[j] == i16.wrap(before[j]) }
-
     starts[k] = moved(starts[k], certain_starts[symbol][k], rate)
   }
 
-  for k in 0..16 {
-    invariant every j in 0..k { @starts[j] == u16.wrap(starts[j]) }
-    invariant @starts[16] == all_shares
-
-    @starts[k] = u16.wrap(starts[k])
-  }
+  for k in 0..16 { @starts[k] = u16.wrap(starts[k]) }
 
   prove every k in 0..16 { @starts[k] < @starts[k + 1] } by {
     keeps_a_share(before, symbol, rate, k)
   }
-
-  proof keeps_a_share(before, symbol, rate, 0)
 }
 
 spec fn Model.after(self, symbol: Symbol) -> Model {
@@ -210,7 +196,6 @@ pub fn Writer.finish(take self) -> List<u8> {
 
   var writer = self
   raise(edit writer.bytes, edit writer.low, min_range - 1)
-  proof one_more_word(writer.bytes, u32(writer.low >> 32))
   writer.bytes.put_be32(u32(writer.low >> 32))
   proof leading_words(writer.bytes, writer.bytes.size)
   writer.bytes

@@ -119,11 +119,12 @@ fn decode(original_file: [u8], parsed: Parsed, file_size: Size) -> Unpacked {
   if contents.crop is some(crop) and not crop.fits(original, width, height) { fail Refusal.damaged }
   if contents.bands.size != height.ceil_div(bands.height) { fail Refusal.damaged }
 
-  // A few forged bytes mustn't make us allocate a picture that they couldn't describe.
+  // The streams' sizes can be added up without overflow.
   prove every n in 0..=contents.bands.size {
     0 <= contents.bands[..n].sum(stream => stream.size) <= file_size
   }
 
+  // A few forged bytes mustn't make us allocate a picture that they couldn't describe.
   tile_count = tiles.count(width) * tiles.count(height)
   if tile_count.ceil_div(coder.max_symbols_per_byte) > contents.bands.sum(stream => stream.size) {
     fail Refusal.damaged
@@ -135,8 +136,10 @@ fn decode(original_file: [u8], parsed: Parsed, file_size: Size) -> Unpacked {
   file[..header_size].copy_from(contents.header)
   decoded = decode_bands(source, width, height, contents.bands, edit file[header_size..])
 
-  prove every band in decoded { 0 < band.padding <= 8192 }
-  prove decoded.size <= 65536
+  // The padding can be added up without overflow.
+  prove every band in decoded { 0 < band.padding <= 4 * coder.parts_per_byte }
+  prove decoded.size <= picture.max_side / bands.height
+
   proof bands.spendings_add_up(decoded, contents.bands)
   ledger = Ledger {
     width,
@@ -171,7 +174,6 @@ fn decode_bands(
   var decoded = List.filled(streams.size, Spending { tiles: [], padding: 0 })
   parallel.each_index(streams.size, band => {
     edit part = pixels.chunk_up_to(band, band_size)
-    prove part.size == 3 * width * (min((band + 1) * bands.height, height) - band * bands.height)
     decoded[band] = bands.decode(source, width, band * bands.height, streams[band], edit part)
   })
 

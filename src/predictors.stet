@@ -136,11 +136,6 @@ pub fn History.rebuild(edit self, predictor: Predictor, start: Size, painted: [u
     :original => {
       above = @misses.above[start..end]
       for at, error in errors {
-        invariant every k in 0..at {
-          original_error(above, misses, k) == errors[k]
-            and row[k + margin] -% misses[k + margin] == painted[k]
-        }
-
         miss = error +% drift(misses[at], above[at], above[at + 3], above[at + 6])
         misses[at + margin] = miss
         row[at + margin] = painted[at] +% miss
@@ -149,11 +144,6 @@ pub fn History.rebuild(edit self, predictor: Predictor, start: Size, painted: [u
     :neighbors => {
       above = @finished.above[start..end]
       for at, error in errors {
-        invariant every k in 0..at {
-          neighbor_error(above, row, k) == errors[k]
-            and row[k + margin] -% misses[k + margin] == painted[k]
-        }
-
         sample = error +% from_neighbors(row[at], above[at + 3], above[at])
         row[at + margin] = sample
         misses[at + margin] = sample -% painted[at]

@@ -104,11 +104,7 @@ proof fn nests(outer: Interval, step: Step, stream: [u8]) {
 
 proof fn one_more_word(bytes: [u8], word: u32) {
   claim big_endian(bytes + big_endian_bytes(word, 4)) == big_endian(bytes) * (1 << 32) + word
-  claim pow256(bytes.size + 4) == pow256(bytes.size) * (1 << 32) by {
-    unfold pow256(bytes.size + 4) 4
-  }
-
-  big_endian_join(bytes, big_endian_bytes(word, 4))
+  claim pow256(bytes.size + 4) == pow256(bytes.size) * (1 << 32)
 }
 
 proof fn leading_words(stream: [u8], size: Int) {
@@ -116,11 +112,7 @@ proof fn leading_words(stream: [u8], size: Int) {
   decreases size
   claim leading(stream, size) == big_endian(stream[..size])
 
-  if size > 0 {
-    leading_words(stream, size - 4)
-    prove stream[..size] == stream[..size - 4] + stream[size - 4..size]
-    big_endian_join(stream[..size - 4], stream[size - 4..size])
-  }
+  if size > 0 { leading_words(stream, size - 4) }
 }
 
 proof fn one_byte_changed(before: [u8], after: [u8], at: Int) {
@@ -130,9 +122,5 @@ proof fn one_byte_changed(before: [u8], after: [u8], at: Int) {
     == (after[at] - before[at]) * pow256(before.size - at - 1)
 
   last = before.size - 1
-  if at < last {
-    one_byte_changed(before[..last], after[..last], at)
-  } else {
-    prove before[..last] == after[..last]
-  }
+  if at < last { one_byte_changed(before[..last], after[..last], at) }
 }

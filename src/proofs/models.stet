@@ -13,11 +13,8 @@ proof fn keeps_a_share(starts: [u16; 17], symbol: Symbol, rate: Rate, k: Symbol)
   claim 0 <= next_start(starts, symbol, rate, k)
   claim k == 15 or next_start(starts, symbol, rate, k) < next_start(starts, symbol, rate, k + 1)
 
-  prove every j in 0..=16 { j <= starts[j] <= all_shares - 16 + j }
   prove every j in 0..16 {
     certain_starts[symbol][j] == if j > symbol { all_shares - 16 + j } else { j }
-  } by {
-    cases symbol
   }
 
   if k < 15 {
@@ -44,10 +41,6 @@ proof fn narrows(range: u64, start: u16, end: u16, bits: PlainBits, place: u8) {
   spec width = share * (end - start) / (1 << bits)
   claim width >= 1
   claim share * start + width * place + width <= share * end <= range
-
-  prove share * (end - start) >= share
-  prove width * (1 << bits) <= share * (end - start) by { cases bits }
-  mul_monotonic(place + 1, 1 << bits, width)
 }
 
 // A reader's position never goes back, and reading another word doesn't move it.

@@ -19,6 +19,8 @@ pub fn rebuilds_row(
   writing.set_row(finished, painted)
   for at, predictor in predictors {
     invariant start == min(at * run, finished.size) and errors.size == finished.size
+
+    // The decoder has everything to the left of this run.
     invariant reading.agrees_with(writing, start)
 
     end = min(start + run, finished.size)
@@ -56,8 +58,6 @@ proof fn same_errors_same_samples(
   claim b.agrees_with(a, end)
 
   if start < end {
-    prove a.error_at(predictor, start) == b.error_at(predictor, start)
-    prove a.painted_at(start) == b.painted_at(start)
     same_errors_same_samples(a, b, predictor, painted, start + 1, end)
   }
 }
