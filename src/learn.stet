@@ -3,12 +3,35 @@
 import parallel
 import ./colors { Adjustment, Painter }
 import ./fit { Fit, Stiffness }
-import ./pairs { Pair }
+import ./pairs { Pair, brightness }
 
 // `pixel_count` is the size of the picture that the pairs stand for.
 pub fn adjustment(pairs: [Pair], pixel_count: Size) -> Adjustment {
   if pairs.is_empty() { return Adjustment.unchanged() }
+  if not is_negative(pairs) { return positive_adjustment(pairs, pixel_count) }
 
+  // A mix is fitted with rising curves. So a negative is learned from the original's own negative,
+  // and then its first tables are turned around.
+  var flipped = copy pairs
+  for edit pair in flipped {
+    for edit sample in pair.original { sample = 255 - sample }
+  }
+
+  var learned = positive_adjustment(flipped, pixel_count)
+  for edit tones in learned.tones { tones.reverse() }
+  cheaper(
+    Candidate.of(Adjustment.unchanged(), pairs, pixel_count),
+    Candidate.of(learned, pairs, pixel_count),
+  ).adjustment
+}
+
+// Whether the original's brighter pixels tend to be the finished picture's darker ones.
+fn is_negative(pairs: [Pair]) -> Bool {
+  mean = F64(pairs.sum(pair => brightness(pair.original))) / F64(pairs.size)
+  pairs.sum(pair => (F64(brightness(pair.original)) - mean) * F64(brightness(pair.finished))) < 0.0
+}
+
+fn positive_adjustment(pairs: [Pair], pixel_count: Size) -> Adjustment {
   unmixed = cheaper(
     Candidate.of(Adjustment.unchanged(), pairs, pixel_count),
     Candidate.of(tone_tables(pairs), pairs, pixel_count),

@@ -68,6 +68,12 @@ test "a mix is learned, with a curve on either side of it" {
   expect misses_per_thousand(adjustment(pairs, large_picture), pairs) <= 30
 }
 
+test "a negative's mix is learned too" {
+  set_time_limit(120s)
+  pairs = pairs_under(6000, pixel => per_channel(saturated(pixel), sample => 255 - sample))
+  expect misses_per_thousand(adjustment(pairs, large_picture), pairs) <= 30
+}
+
 test "black and white is learned, though a tenth of the pairs are retouched" {
   set_time_limit(120s)
   clean = pairs_under(4000, p => [(77 * p[0] + 150 * p[1] + 29 * p[2] + 128) / 256; 3])

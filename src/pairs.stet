@@ -78,4 +78,4 @@ fn compare_detail(patch: Patch) -> Likeness {
   if products > 0 { :same } else { :reversed }
 }
 
-fn brightness(pixel: [u8; 3]) -> Int { Int(pixel[0]) + 2 * Int(pixel[1]) + Int(pixel[2]) }
+pub fn brightness(pixel: [u8; 3]) -> Int { Int(pixel[0]) + 2 * Int(pixel[1]) + Int(pixel[2]) }
