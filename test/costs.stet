@@ -1,27 +1,18 @@
 // Crops and adjusts many scenes, with no retouching, and checks how little each one costs.
-import random
-import /src/crop { Crop }
 import /src/difference
-import /src/picture
-import /src/studio/scenes { Grade, Lighting, Style, Texture }
-
-data Trial { seed: u64, style: Style, lighting: Lighting, texture: Texture }
+import /src/studio/scenes { Lighting, Style, Texture }
+import /src/studio/trials { Trial }
 
 // `tiles` is in thousandths of what the finished picture takes with no original to lean on.
 data Cost { is_crop_found: Bool, colors: Int, tiles: Int }
 
-fn Trial.cost(self) -> Cost {
-  var rng = random.new(@seed)
-  (width, height) = (rng.between(160, 280), rng.between(200, 360))
-  (x, y) = (rng.below(321 - width), rng.below(401 - height))
-  original = scenes.scene(@seed, 320, 400, @lighting, @texture)
-  finished = Grade.new(@seed, @style).finish(picture.parse(original), x, y, width, height)
-
-  ledger = difference.pack(original, finished).ledger
-  alone = difference.pack("P6 1 1 255\nabc", finished).file.size
+fn cost_of(trial: Trial) -> Cost {
+  drawn = trial.draw()
+  ledger = difference.pack(drawn.original, drawn.finished).ledger
+  alone = difference.pack("P6 1 1 255\nabc", drawn.finished).file.size
   totals = ledger.totals()
   Cost {
-    is_crop_found: ledger.crop == Crop { x, y },
+    is_crop_found: ledger.crop == drawn.crop,
     colors: totals.colors,
     tiles: 1000 * (totals.original + totals.neighbors) / alone,
   }
@@ -43,8 +34,8 @@ table limits(style: Style) -> Limits {
 
 // Posterizing leaves only a few flat patches of this dark, grainless scene, and its crop is put a
 // few pixels off. NOTES.md has that limit. Remove this if the crop is ever found.
-fn Trial.is_known_miss(self) -> Bool {
-  @style is :posterized and @lighting is :low_key and @texture is :smooth
+fn is_known_miss(trial: Trial) -> Bool {
+  trial.style is :posterized and trial.lighting is :low_key and trial.texture is :smooth
 }
 
 // Returns a line for each thing that's wrong with a style's costs.
@@ -55,10 +46,10 @@ fn faults(style: Style) -> List<Text> {
     for texture in Texture.all {
       seed += 1
       trial = Trial { seed, style, lighting, texture }
-      cost = trial.cost()
+      cost = cost_of(trial)
       shares.push(cost.tiles)
       is_cheap = cost.is_crop_found and cost.tiles <= limit.worst
-      if is_cheap == trial.is_known_miss() or cost.colors > limit.colors {
+      if is_cheap == is_known_miss(trial) or cost.colors > limit.colors {
         found.push("{trial} has {cost}")
       }
     }

@@ -1,0 +1,46 @@
+// Draws an original and a finished picture from a seed, for tests that know the right answer.
+import math { pi }
+import random
+import /src/crop { Crop }
+import /src/picture { Picture }
+import ./scenes { Grade, Lighting, Style, Texture }
+import ./sitting
+
+// With a `new_backdrop`, all but an oval in the middle is replaced by another scene.
+pub data Trial {
+  seed: u64,
+  style: Style,
+  lighting: Lighting,
+  texture: Texture,
+  new_backdrop: Texture? = none,
+}
+
+// The two PPM files.
+pub data Drawn { original: List<u8>, finished: List<u8>, crop: Crop }
+
+pub fn Trial.draw(self) -> Drawn {
+  var rng = random.new(@seed)
+  (width, height) = (rng.between(160, 280), rng.between(200, 360))
+  (x, y) = (rng.below(321 - width), rng.below(401 - height))
+  original = scenes.scene(@seed, 320, 400, @lighting, @texture)
+  var finished = Grade.new(@seed, @style).finish(picture.parse(original), x, y, width, height)
+  if @new_backdrop is some(texture) {
+    backdrop = scenes.scene(@seed + 100_000, width, height, @lighting, texture)
+    finished = cut_out(picture.parse(finished), picture.parse(backdrop))
+  }
+
+  Drawn { original, finished, crop: Crop { x, y } }
+}
+
+// The oval takes up 30% of the finished picture.
+pub fn is_in_oval(finished: Picture, x: Int, y: Int) -> Bool {
+  (across, down) = (F64(x) / F64(finished.width) - 0.5, F64(y) / F64(finished.height) - 0.5)
+  pi * (across * across + down * down) < 0.3
+}
+
+fn cut_out(sitter: Picture, backdrop: Picture) -> List<u8> {
+  sitting.draw(sitter.width, sitter.height, 0, (x, y, edit _rng) => {
+    pixel = if is_in_oval(sitter, x, y) { sitter.span(x, y, 1) } else { backdrop.span(x, y, 1) }
+    [F64(pixel[0]), F64(pixel[1]), F64(pixel[2])]
+  })
+}
