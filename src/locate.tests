@@ -1,6 +1,7 @@
 import random
 import ./studio/scenes { Grade, Style, Texture }
 import ./studio/sitting { Look, Order }
+import ./studio/trials { Trial }
 
 fn crop_found(original_file: [u8], order: Order) -> Crop? {
   original = picture.parse(original_file)
@@ -33,6 +34,27 @@ test "a crop is found among stripes that drown out the rest, and in a negative" 
   original = picture.parse(original_file)
   finished_file = Grade.new(1, style).finish(original, 27, 41, 100, 120)
   expect find_crop(original, picture.parse(finished_file)) == Crop { x: 27, y: 41 }
+}
+
+fn expect_found(trial: Trial) {
+  drawn = trial.draw()
+  expect find_crop(picture.parse(drawn.original), picture.parse(drawn.finished)) == drawn.crop
+}
+
+test "a crop is found in a picture with no grain" {
+  set_time_limit(120s)
+  expect_found(Trial { seed: 2777, style: :curves, lighting: :even, texture: :smooth })
+}
+
+test "a crop is found though a new backdrop matches the old one somewhere else" {
+  set_time_limit(120s)
+  expect_found(Trial {
+    seed: 7010,
+    style: :mix_then_curves,
+    lighting: :high_key,
+    texture: :fine_grain,
+    new_backdrop: :fine_grain,
+  })
 }
 
 type Offset = Int where 0 <= it <= 12
