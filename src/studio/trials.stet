@@ -44,3 +44,20 @@ fn cut_out(sitter: Picture, backdrop: Picture) -> List<u8> {
     [F64(pixel[0]), F64(pixel[1]), F64(pixel[2])]
   })
 }
+
+// Every kind of scene and adjustment, twice over, with its own backdrop and each kind of new one.
+pub fn all() -> List<Trial> {
+  var found = List<Trial>(), backdrops: List<Texture?> = [none]
+  for texture in Texture.all { backdrops.push(texture) }
+  for new_backdrop in backdrops + backdrops {
+    for style in Style.all {
+      for lighting in Lighting.all {
+        for texture in Texture.all {
+          found.push(Trial { seed: u64(found.size + 1), style, lighting, texture, new_backdrop })
+        }
+      }
+    }
+  }
+
+  found
+}
