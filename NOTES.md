@@ -24,8 +24,8 @@
   an estimate, and the map shows what was really spent. In a tie, the tile uses the original.
 - The original's prediction also follows the errors just before it, so dodging and burning are cheap.
 - A picture that's wider or taller than its original has no crop, and every tile uses its neighbors.
-- The crop can be missed if a picture is under 5 pixels across, or if little of the original is left.
-  If the two pictures share no grain, it's also missed now and then, most often among stripes.
+- The crop can be missed if a picture is under 20 pixels across, or if little of the original's grain
+  is left, as after a blur, heavy JPEG compression, or posterizing along with a new backdrop.
 - A file that `-o` names is replaced, unless it's an input or the place where the map is printed.
 - `pack` saves before it prints, so if only the map is lost, the difference is still good.
 - A blank picture packs very small, so a difference of a few hundred bytes can unpack to gigabytes.

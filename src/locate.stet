@@ -1,14 +1,15 @@
 // Finds where a finished picture was cut from its original.
 //
 // The colors may have changed, so this compares only whether a pixel is brighter or darker than its
-// surroundings, which no tone curve alters. Retouched and replaced areas agree by chance alone, and
-// add nothing to any position's score. Every position is tried on shrunken copies of the pictures,
-// and the best few are followed through larger copies, down to a single pixel.
+// surroundings, which no rising tone curve alters. Every position is tried on shrunken copies of
+// the pictures, and the best few are followed through larger copies, down to a single pixel.
 //
-// Stripes agree at many positions, and a negative disagrees at the right one. So the answer is
-// checked against the pictures' grain, and if that doesn't match, the grain itself is searched for.
+// That only proposes crops. Stripes agree at many positions, a new backdrop can agree with the old
+// one at a wrong position, and a negative disagrees at the right one. So the pictures' grain
+// decides, and unless it plainly bears out the first proposal, it's searched for too.
 import parallel
 import ./crop { Crop }
+import ./grain { Area }
 import ./picture { Picture, Side }
 
 // The finished picture is halved for as long as its shorter side stays this long.
@@ -16,6 +17,9 @@ const smallest_side = 40
 
 // Probes are spread over a grid with this many cells each way.
 const grid = 40
+
+// Only the corner of a cell is looked at, up to this many pixels each way.
+const corner = 8
 
 const max_candidates = 12
 
@@ -27,50 +31,103 @@ pub fn find_crop(original: Picture, finished: Picture) -> Crop? {
   }
 
   (whole, part) = (Plane.of(original), Plane.of(finished))
-  checked_by_grain(whole, part, best_matches(whole, part)[0])
+  likely = best_matches(whole, part)
+  first = agreement(original, likely[0].crop, finished)
+  if first.is_plain() { return first.crop }
+
+  by_detail = best_few(likely + best_matches(whole, part.negative()))
+  proposals = by_detail + grain_matches(original, finished)
+  agreements = parallel.map(proposals, found => agreement(original, found.crop, finished))
+  best = agreements.max_by(found => found.score) else panic("there's always a proposal")
+
+  // If the pictures share no grain, their detail is all there is to go by.
+  if best.is_beyond_chance() { best.crop } else { by_detail[0].crop }
 }
 
-// Returns the likely crop, unless its grain doesn't match and another is plainly better.
-fn checked_by_grain(whole: Plane, part: Plane, likely: Match) -> Crop {
-  probes = part.grain_probes()
+// How much of the finished picture has the original's grain, or its reverse, at a crop. `most` is
+// the score of a perfect match. By chance, the score is around zero, with this `variance`.
+data Agreement { crop: Crop, score: Int = 0, most: Int = 0, variance: Int = 0 }
 
-  // This is six standard deviations above chance.
-  convincing = 6 * probes.size.isqrt()
-  if whole.score(probes, likely.crop, :grain) >= convincing { return likely.crop }
+fn Agreement.is_beyond_chance(self) -> Bool { @score > 8 * @variance.isqrt() }
 
-  as_negative = best_matches(whole, part.negative())[0]
-  if as_negative.score > max(2 * likely.score, convincing) { return as_negative.crop }
+// This is about twice what fine stripes get by themselves.
+fn Agreement.is_plain(self) -> Bool { 8 * @score >= @most and @is_beyond_chance() }
 
-  // This search is at full size, so it uses only some of the probes.
-  few = probes.chunks(probes.size / 400 + 1).map(run => run[0])
-  best = search_everywhere(whole, part, few, :grain).max_by(found => found.score)
-    else panic("some row's best isn't beaten")
-  if whole.score(probes, best.crop, :grain).abs() >= convincing { best.crop } else { likely.crop }
+// A patch counts by the square of its lead, so that a sitter who matches well outweighs a larger
+// backdrop that matches a little.
+fn agreement(original: Picture, crop: Crop, finished: Picture) -> Agreement {
+  var found = Agreement { crop }
+  for (top, bottom) in patches(finished.height) {
+    for (left, right) in patches(finished.width) {
+      area = Area { left, top, right: right + 1, bottom: bottom + 1 }
+      votes = grain.compare(original, crop, finished, area)
+      squares = (right - left) * (bottom - top)
+      found.score += votes.lead * votes.lead - votes.count
+      found.most += squares * squares - squares
+      found.variance += 2 * (votes.count * votes.count - votes.count)
+    }
+  }
+
+  found
 }
+
+// A small picture has fewer patches than cells, so that each has enough votes to count.
+fn patches(side: Side) -> List<(Int, Int)> { cells(side, min(side / (corner + 1), grid)) }
 
 data Match { crop: Crop, score: Int }
 
 // Returns at least one match, and the best first.
 fn best_matches(whole: Plane, part: Plane) -> List<Match> {
   probes = part.probes()
-  var matches = if min(part.width, part.height) / 2 < smallest_side {
-    search_everywhere(whole, part, probes, :detail)
-  } else {
-    rough = best_matches(whole.halved(), part.halved())
-    parallel.map(rough, near => search_near(whole, part, probes, 2 * near.crop.x, 2 * near.crop.y))
+  if min(part.width, part.height) / 2 < smallest_side {
+    return search_everywhere(whole.detail_signs(), part.width, part.height, probes, :detail)
   }
 
-  matches.sort_by_int(found => -found.score)
-  matches.truncate(max_candidates)
-  matches
+  rough = best_matches(whole.halved(), part.halved())
+  best_few(
+    parallel.map(rough, near => search_near(whole, part, probes, 2 * near.crop.x, 2 * near.crop.y))
+  )
 }
 
-// A picture's brightness.
+fn best_few(take matches: List<Match>) -> List<Match> {
+  var best = matches
+  best.sort_by_int(found => -found.score)
+  best.truncate(max_candidates)
+  best
+}
+
+// Grain is searched for at full size. So the more positions there are, the fewer probes it uses, to
+// keep near this many votes, which take about a tenth of a second.
+const grain_votes = 10_000_000_000
+
+fn grain_matches(original: Picture, finished: Picture) -> List<Match> {
+  positions = (original.width - finished.width + 1) * (original.height - finished.height + 1)
+  probes = grain_probes(finished, (grain_votes / positions).isqrt().clamp(grid / 2, 2 * grid))
+  search_everywhere(Plane.grain_signs(original), finished.width, finished.height, probes, :grain)
+}
+
+// A byte for each pixel: its brightness, or else a sign, with 255 for -1.
 data Plane { width: Side, height: Side, values: List<u8> }
 
 fn Plane.of(picture: Picture) -> Plane {
   Plane.filled_by(picture.width, picture.height, (y, edit row) => {
     fill_brightness(picture.span(0, y, picture.width), edit row)
+  })
+}
+
+// The last row and column have none.
+fn Plane.grain_signs(picture: Picture) -> Plane {
+  width = picture.width
+  Plane.filled_by(width, picture.height, (y, edit row) => {
+    if y == picture.height - 1 { return }
+    fill_grain_signs(picture.span(0, y, width), picture.span(0, y + 1, width), edit row)
+  })
+}
+
+fn Plane.detail_signs(self) -> Plane {
+  Plane.filled_by(@width, @height, (y, edit row) => {
+    if y < reach or y >= @height - reach { return }
+    for x in reach..@width - reach { row[x] = u8.wrap(@detail(x, y).sign()) }
   })
 }
 
@@ -93,8 +150,14 @@ fn Plane.filled_by(width: Side, height: Side, fill_row: pure fn(Int, edit [u8]))
 simd fn fill_brightness(pixels: [u8], edit row: [u8]) {
   require pixels.size == 3 * row.size
 
-  for x in 0..row.size {
-    row[x] = u8((u16(pixels[3 * x]) + 2 * u16(pixels[3 * x + 1]) + u16(pixels[3 * x + 2]) + 2) / 4)
+  for x in 0..row.size { row[x] = u8((grain.brightness(pixels, x) + 2) / 4) }
+}
+
+simd fn fill_grain_signs(upper: [u8], lower: [u8], edit row: [u8]) {
+  require upper.size == 3 * row.size, lower.size == upper.size
+
+  for x in 0..row.size - 1 {
+    row[x] = u8.wrap(grain.between(upper, lower, x).clamp(-1, 1))
   }
 }
 
@@ -121,33 +184,21 @@ inline fn Plane.detail(self, x: Int, y: Int) -> Int {
   4 * Int(@values[at]) - across - down
 }
 
-// How much brighter a pixel is than the one to its left.
-inline fn Plane.grain(self, x: Int, y: Int) -> Int {
-  Int(@values[y * @width + x]) - Int(@values[y * @width + x - 1])
-}
-
 type Cue = detail | grain
-
-inline fn Plane.sign(self, x: Int, y: Int, cue: Cue) -> Int {
-  match cue {
-    :detail => @detail(x, y).sign()
-    :grain => @grain(x, y).sign()
-  }
-}
 
 // A pixel of the finished picture that's brighter (1) or darker (-1), by one of the cues.
 data Probe { x: Int, y: Int, sign: Int }
 
 // A probe scores 1 if the original agrees with it, and -1 if it says the opposite.
-inline fn Plane.score(self, probes: [Probe], crop: Crop, cue: Cue) -> Int {
-  probes.sum(probe => probe.sign * @sign(crop.x + probe.x, crop.y + probe.y, cue))
+inline fn Plane.score(self, probes: [Probe], crop: Crop) -> Int {
+  probes.sum(probe => probe.sign * @detail(crop.x + probe.x, crop.y + probe.y).sign())
 }
 
 // Picks the pixel with the most detail from the corner of each cell of the grid.
 fn Plane.probes(self) -> List<Probe> {
   var probes = List<Probe>()
-  for (top, bottom) in cells(@height) {
-    for (left, right) in cells(@width) {
+  for (top, bottom) in cells(@height, grid) {
+    for (left, right) in cells(@width, grid) {
       var strongest = 0, probe: Probe? = none
       for y in top..bottom {
         for x in left..right {
@@ -165,34 +216,36 @@ fn Plane.probes(self) -> List<Probe> {
   probes
 }
 
-// Picks one of the fainter steps in brightness from each cell, since the strong ones may be
-// stripes.
-fn Plane.grain_probes(self) -> List<Probe> {
+// Picks some middling grain from each of `count` by `count` cells. The strongest may be stripes,
+// and the faintest may be rounding.
+fn grain_probes(picture: Picture, count: Size) -> List<Probe> {
   var probes = List<Probe>()
-  for (top, bottom) in cells(@height) {
-    for (left, right) in cells(@width) {
-      var steps = List<Probe>()
+  for (top, bottom) in cells(picture.height, count) {
+    for (left, right) in cells(picture.width, count) {
+      var specks = List<(Int, Probe)>()
       for y in top..bottom {
         for x in left..right {
-          sign = @sign(x, y, :grain)
-          if sign != 0 { steps.push(Probe { x, y, sign }) }
+          amount = Int(grain.at(picture, x, y))
+          if amount != 0 {
+            specks.push((amount.abs(), Probe { x, y, sign: amount.sign() }))
+          }
         }
       }
 
-      steps.sort_by_int(step => @grain(step.x, step.y).abs())
-      if steps.get(steps.size / 4) is some(faint) { probes.push(faint) }
+      specks.sort_by_int(((strength, _)) => strength)
+      if specks.get(specks.size / 2) is some((_, probe)) { probes.push(probe) }
     }
   }
 
   probes
 }
 
-// Divides a side into `grid` cells, and returns the start and end of the first 8 pixels of each.
-fn cells(side: Side) -> List<(Int, Int)> {
+// Divides a side into cells, and returns the start and end of each one's corner.
+fn cells(side: Side, count: Size) -> List<(Int, Int)> {
   inner = max(side - 2 * reach, 0)
-  List.filled_by(grid, cell => {
-    start = cell * inner / grid
-    (reach + start, reach + min((cell + 1) * inner / grid, start + 8))
+  List.filled_by(count, cell => {
+    start = cell * inner / count
+    (reach + start, reach + min((cell + 1) * inner / count, start + corner))
   })
 }
 
@@ -202,7 +255,7 @@ fn search_near(whole: Plane, part: Plane, probes: [Probe], x: Int, y: Int) -> Ma
   for top in nearby(y, whole.height - part.height) {
     for left in nearby(x, whole.width - part.width) {
       crop = Crop { x: left, y: top }
-      matches.push(Match { crop, score: whole.score(probes, crop, :detail) })
+      matches.push(Match { crop, score: whole.score(probes, crop) })
     }
   }
 
@@ -214,16 +267,17 @@ fn nearby(middle: Int, last: Int) -> List<Int> {
   List.filled_by(min(middle + 2, last) - first + 1, step => first + step)
 }
 
-// Scores every position as `Plane.score` does. It returns each row's best, unless the row above or
-// below beats it, so that one broad peak can't crowd out the others.
-fn search_everywhere(whole: Plane, part: Plane, probes: [Probe], cue: Cue) -> List<Match> {
-  signs = Plane.filled_by(whole.width, whole.height, (y, edit row) => {
-    if y < reach or y >= whole.height - reach { return }
-    for x in reach..whole.width - reach { row[x] = u8.wrap(whole.sign(x, y, cue)) }
-  })
-
-  rows = parallel.filled_by(whole.height - part.height + 1, y => {
-    var scores = List.filled(whole.width - part.width + 1, i16(0))
+// Scores every crop of this size as `Plane.score` does, and returns the best few. Each is the best
+// of its row and of the rows next to it, so that one broad peak can't crowd out the others.
+fn search_everywhere(
+  signs: Plane,
+  width: Side,
+  height: Side,
+  probes: [Probe],
+  cue: Cue,
+) -> List<Match> {
+  rows = parallel.filled_by(signs.height - height + 1, y => {
+    var scores = List.filled(signs.width - width + 1, i16(0))
     for probe in probes {
       add_votes(signs.row(y + probe.y)[probe.x..], i16(probe.sign), edit scores)
     }
@@ -237,10 +291,10 @@ fn search_everywhere(whole: Plane, part: Plane, probes: [Probe], cue: Cue) -> Li
     Match { crop: Crop { x, y }, score: scores[x] }
   })
 
-  rows.filter(best => {
+  best_few(rows.filter(best => {
     y = best.crop.y
     rows[max(y - 1, 0)..min(y + 2, rows.size)].all(other => other.score <= best.score)
-  })
+  }))
 }
 
 // A score can't wrap, since it's at most the number of probes.

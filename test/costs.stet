@@ -32,12 +32,6 @@ table limits(style: Style) -> Limits {
   :curves_around_mix              => Limits { colors: 1500, usual: 40, worst: 250 }
 }
 
-// Posterizing leaves only a few flat patches of this dark, grainless scene, and its crop is put a
-// few pixels off. NOTES.md has that limit. Remove this if the crop is ever found.
-fn is_known_miss(trial: Trial) -> Bool {
-  trial.style is :posterized and trial.lighting is :low_key and trial.texture is :smooth
-}
-
 // Returns a line for each thing that's wrong with a style's costs.
 fn faults(style: Style) -> List<Text> {
   var found = List<Text>(), shares = List<Int>(), seed = u64(16 * Int(style))
@@ -48,8 +42,7 @@ fn faults(style: Style) -> List<Text> {
       trial = Trial { seed, style, lighting, texture }
       cost = cost_of(trial)
       shares.push(cost.tiles)
-      is_cheap = cost.is_crop_found and cost.tiles <= limit.worst
-      if is_cheap == is_known_miss(trial) or cost.colors > limit.colors {
+      if not cost.is_crop_found or cost.tiles > limit.worst or cost.colors > limit.colors {
         found.push("{trial} has {cost}")
       }
     }
