@@ -1,7 +1,9 @@
 import random
 import ./audit
 import ./crop { Crop }
+import ./studio/scenes
 import ./studio/sitting { Look, Order }
+import ./studio/trials
 
 fn noisy_file(seed: u8, width: picture.Side, height: picture.Side) -> List<u8> {
   var rng = random.new(seed)
@@ -152,6 +154,24 @@ test "a change of colors costs little more than its tables" {
   ledger = ledger_for(Order { ..close_up, look: each(Look.contrast, :warm, :film, :sepia) })
   totals = ledger.totals()
   expect totals.colors <= 1500 and totals.original + totals.neighbors <= 2000
+}
+
+test "a tone curve that turns back costs only its tables" {
+  set_time_limit(120s)
+  original = sitting.photograph(120, 180)
+  pixels = picture.parse(original).pixels.map(sample => u8((Int(sample) - 110).abs()))
+  expect pack(original, picture.to_file(120, 180, pixels)).file.size <= 400
+}
+
+test "a new backdrop with the old one's stripes leaves the sitter free" {
+  set_time_limit(120s)
+  original = scenes.scene(1, 160, 160, :even, :striped)
+  sitter = scenes.Grade.new(1, :curves).finish(picture.parse(original), 0, 0, 160, 160)
+  backdrop = scenes.scene(2, 160, 160, :even, :striped)
+  ledger = pack(original, trials.cut_out(picture.parse(sitter), picture.parse(backdrop))).ledger
+  for row in 3..7 {
+    expect ledger.tiles.chunk(row, 10)[3..7].all(tile => tile.mode.form is :exact)
+  }
 }
 
 test "healed spots cost bytes in their own tiles and nowhere else" {

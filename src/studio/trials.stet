@@ -38,7 +38,8 @@ pub fn is_in_oval(finished: Picture, x: Int, y: Int) -> Bool {
   pi * (across * across + down * down) < 0.3
 }
 
-fn cut_out(sitter: Picture, backdrop: Picture) -> List<u8> {
+// Returns the PPM file of the sitter's oval, with the backdrop around it.
+pub fn cut_out(sitter: Picture, backdrop: Picture) -> List<u8> {
   sitting.draw(sitter.width, sitter.height, 0, (x, y, edit _rng) => {
     pixel = if is_in_oval(sitter, x, y) { sitter.span(x, y, 1) } else { backdrop.span(x, y, 1) }
     [F64(pixel[0]), F64(pixel[1]), F64(pixel[2])]
