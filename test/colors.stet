@@ -1,0 +1,82 @@
+// Checks that the sitter's colors are learned, whichever way a curve runs and whatever the new
+// backdrop is. There's no crop, so any stripes in the two backdrops line up.
+import /src/colors { Painter }
+import /src/crop { Crop }
+import /src/learn
+import /src/pairs
+import /src/picture { Picture }
+import /src/studio/scenes { Grade, Lighting, Style, Texture }
+import /src/studio/trials
+
+const width = 240
+const height = 300
+
+table Edit  | style: Style {
+  untouched | :untouched
+  curves    | :curves
+  negative  | :negative
+  solarized | :curves
+  mix       | :mix
+}
+
+fn Edit.apply(self, seed: u64, original: Picture) -> List<u8> {
+  var file = Grade.new(seed, @style).finish(original, 0, 0, width, height)
+  if self is :solarized {
+    // The curve turns back in the middle of the picture's own range.
+    edit pixels = file.last_items(3 * width * height)
+    mean = pixels.sum(sample => Int(sample)) / pixels.size
+    for edit sample in pixels { sample = u8((Int(sample) - mean).abs()) }
+  }
+
+  file
+}
+
+// Returns how many of each thousand samples in the oval the learned adjustment gets wrong.
+fn misses_per_thousand(original: Picture, finished: Picture) -> Int {
+  found = pairs.collect(original, Crop { x: 0, y: 0 }, finished)
+  var painted = List.filled(original.pixels.size, u8(0)), misses = 0, count = 0
+  Painter.new(learn.adjustment(found, width * height)).paint(original.pixels, edit painted)
+  for at, sample in finished.pixels {
+    if trials.is_in_oval(finished, at / 3 % width, at / 3 / width) {
+      count += 1
+      misses += Int(sample != painted[at])
+    }
+  }
+
+  1000 * misses / count
+}
+
+// Colors that are learned from the wrong pixels get most samples wrong. But no patch that a curve's
+// turn runs through is recognized, and among stripes that's many of them. NOTES.md has that limit.
+table max_misses(change: Edit, texture: Texture, new_texture: Texture) -> Int {
+  :solarized | :striped | :striped => 400
+  :solarized | _        | _        => 60
+  _          | _        | _        => 50
+}
+
+fn main() -> u8 {
+  var exit_code: u8 = 0, seed = u64(0)
+  for lighting in Lighting.all {
+    for texture in Texture.all {
+      for new_texture in Texture.all {
+        seed += 2
+        original_file = scenes.scene(seed, width, height, lighting, texture)
+        backdrop = scenes.scene(seed + 1, width, height, lighting, new_texture)
+        original = picture.parse(original_file)
+        for change in Edit.all {
+          sitter = change.apply(seed, original)
+          finished = trials.cut_out(picture.parse(sitter), picture.parse(backdrop))
+          misses = misses_per_thousand(original, picture.parse(finished))
+          if misses > max_misses(change, texture, new_texture) {
+            Console.print(
+              "{change}, {lighting}, {texture} on {new_texture}: {misses} in 1,000 wrong"
+            )
+            exit_code = 1
+          }
+        }
+      }
+    }
+  }
+
+  exit_code
+}
