@@ -26,6 +26,7 @@
 - A picture that's wider or taller than its original has no crop, and every tile uses its neighbors.
 - The crop can be missed if a picture is under 20 pixels across, or if little of the original's grain
   is left, as after a blur, heavy JPEG compression, or posterizing along with a new backdrop.
+- A tone curve that turns back may be learned wrongly near its turn, most of all among stripes.
 - A file that `-o` names is replaced, unless it's an input or the place where the map is printed.
 - `pack` saves before it prints, so if only the map is lost, the difference is still good.
 - A blank picture packs very small, so a difference of a few hundred bytes can unpack to gigabytes.

@@ -1,7 +1,9 @@
 // Collects the pixels that the colors are learned from. A replaced backdrop can be most of a
-// picture, so they come only from patches where both pictures show the same fine detail.
+// picture, so they come only from patches where both pictures show the same fine detail and grain.
+// Either may be reversed, as in a negative, or where a tone curve turns back.
 import parallel
 import ./crop { Crop }
+import ./grain { Area }
 import ./picture { Picture }
 
 // The same pixel in both pictures.
@@ -13,32 +15,73 @@ const side = 4
 // A large picture's patches are spaced out, so that there are about this many.
 const wanted_patches = 1 << 14
 
+// The colors can't be learned well from fewer than this.
+const enough_pairs = 1000
+
 pub fn collect(original: Picture, crop: Crop, finished: Picture) -> List<Pair> {
   spacing = max((finished.width * finished.height / wanted_patches).isqrt(), side)
   (across, down) = (finished.width - side + spacing, finished.height - side + spacing)
   rows = parallel.filled_by(down / spacing, row => {
-    var same = List<Pair>(), reversed = List<Pair>()
+    var found = Found {}
     for column in 0..across / spacing {
-      patch = patch_at(original, crop, finished, column * spacing, row * spacing)
-      match compare_detail(patch) {
-        :same => same.extend(patch)
-        :reversed => reversed.extend(patch)
-        :unrelated => {}
+      (x, y) = (column * spacing, row * spacing)
+      patch = patch_at(original, crop, finished, x, y)
+      if not shares_detail(patch) { continue }
+      if shares_grain(original, crop, finished, x, y) {
+        found.sure.extend(patch)
+      } else {
+        found.doubtful.extend(patch)
       }
     }
 
-    Found { same, reversed }
+    found
   })
 
-  // Reversed patches are only there by chance, unless the picture is a negative.
-  if rows.sum(row => row.reversed.size) > rows.sum(row => row.same.size) {
-    rows.flat_map(row => row.reversed)
-  } else {
-    rows.flat_map(row => row.same)
-  }
+  trusted(rows.flat_map(row => row.sure), rows.flat_map(row => row.doubtful))
 }
 
-data Found { same: List<Pair>, reversed: List<Pair> }
+// Sure pairs are from patches that share detail and grain, and doubtful ones share only detail.
+data Found { sure: List<Pair> = [], doubtful: List<Pair> = [] }
+
+// A doubtful pair is used only for a sample value that no other pair has, unless the edit has left
+// hardly any grain to go by.
+fn trusted(take sure: List<Pair>, doubtful: [Pair]) -> List<Pair> {
+  if sure.size < enough_pairs { return sure + doubtful }
+
+  var chosen = sure, seen = [[false; 256]; 3]
+  for pair in chosen { _ = mark_samples(edit seen, pair) }
+  for pair in doubtful {
+    if mark_samples(edit seen, pair) { chosen.push(pair) }
+  }
+
+  chosen
+}
+
+// Returns whether any of the original's three samples is new.
+fn mark_samples(edit seen: [[Bool; 256]; 3], pair: Pair) -> Bool {
+  var is_new = false
+  for channel, sample in pair.original {
+    if not replace(edit seen[channel][Int(sample)], true) { is_new = true }
+  }
+
+  is_new
+}
+
+// A patch has too few votes by itself, so its grain is compared this far around it too.
+const border = 2
+
+// A new backdrop can have the old one's shading or stripes, but not its grain.
+fn shares_grain(original: Picture, crop: Crop, finished: Picture, x: Int, y: Int) -> Bool {
+  area = Area {
+    left: max(x - border, 0),
+    top: max(y - border, 0),
+    right: min(x + side + border, finished.width),
+    bottom: min(y + side + border, finished.height),
+  }
+
+  votes = grain.compare(original, crop, finished, area)
+  votes.lead.abs() > 2 * votes.count / 5 + 1
+}
 
 type Patch = [Pair; side * side]
 
@@ -56,10 +99,8 @@ fn patch_at(original: Picture, crop: Crop, finished: Picture, x: Int, y: Int) ->
   patch
 }
 
-type Likeness = same | reversed | unrelated
-
 // Tests whether the changes in brightness from pixel to pixel have a correlation beyond ±0.7.
-fn compare_detail(patch: Patch) -> Likeness {
+fn shares_detail(patch: Patch) -> Bool {
   var products = 0, original_squares = 0, finished_squares = 0
   for line in 0..side {
     for step in 1..side {
@@ -74,8 +115,7 @@ fn compare_detail(patch: Patch) -> Likeness {
     }
   }
 
-  if 2 * products * products <= original_squares * finished_squares { return :unrelated }
-  if products > 0 { :same } else { :reversed }
+  2 * products * products > original_squares * finished_squares
 }
 
 pub fn brightness(pixel: [u8; 3]) -> Int { Int(pixel[0]) + 2 * Int(pixel[1]) + Int(pixel[2]) }

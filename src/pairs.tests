@@ -19,7 +19,7 @@ test "pairs come from what was kept, and not from what was replaced" {
   }
 }
 
-test "reversed detail is used only if there's more of it" {
+test "reversed detail is used along with the rest" {
   var rng = random.new(1)
   original = Picture { width: 4, height: 12, header: [], pixels: rng.bytes(3 * 4 * 12) }
   reversed_patches = each(1, 2)
@@ -27,8 +27,17 @@ test "reversed detail is used only if there's more of it" {
   for edit sample in pixels[..3 * 16 * reversed_patches] { sample = 255 - sample }
 
   pairs = collect(original, Crop { x: 0, y: 0 }, Picture { ..original, pixels })
-  expect pairs.size == 2 * 16
-  expect pairs.all(pair => (pair.finished == pair.original) == (reversed_patches == 1))
+  expect pairs.size == 3 * 16
+  expect pairs.count(pair => pair.finished != pair.original) == 16 * reversed_patches
+}
+
+test "doubtful pairs only fill gaps, unless there are few sure ones" {
+  known = Pair { original: [1, 2, 3], finished: [1, 2, 3] }
+  (clash, fresh) = (Pair { ..known, finished: [9; 3] }, Pair { ..known, original: [1, 2, 1] })
+  doubtful: List<Pair> = [clash, fresh, fresh]
+  (many, few) = (List.filled(enough_pairs, known), List.filled(enough_pairs - 1, known))
+  expect trusted(many, doubtful) == many + [fresh]
+  expect trusted(few, doubtful) == few + doubtful
 }
 
 test "a picture that's smaller than a patch gives no pairs" {
