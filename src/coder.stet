@@ -305,7 +305,11 @@ inline fn narrowness(range: u64) -> Int {
 }
 
 // Returns how much of the stream is past the position. At the end, that's the last word's padding.
-pub fn Reader.unused(self) -> Int { @bytes.size * parts_per_byte - @position() }
+pub fn Reader.unused(self) -> Int {
+  claim never panics
+
+  @bytes.size * parts_per_byte - @position()
+}
 
 // Fails if the stream has bytes that weren't needed.
 pub fn Reader.finish(self) fails BadStream {

@@ -32,7 +32,8 @@ Unpack is cli.Cli { out as "-o --out" }
 Mapping is cli.Cli { out as "-o --out" }
 
 // Why a run ended early.
-data Stop { exit_code: u8, message: Text }
+type Stop { exit_code: u8, message: Text }
+  claim @exit_code != 0
 
 const refused: u8 = 1
 const cannot_start: u8 = 2
@@ -79,6 +80,11 @@ spec fn is_output(path: Path, out: cli.File, first: cli.File, second: cli.File) 
 }
 
 fn main() -> u8 {
+  // An exit code of 0 means that the command succeeded, which `run` says more about.
+  claim if result == 0 {
+    after cli.read<Command>(_, _, _, _, _) returned asked { run(asked) returned _ }
+  }
+
   command = cli.read<Command>("retouch") catch e { return cli.report(e) }
   run(command) catch stop {
     return io.report(stop.exit_code, "retouch: {system.unquoted_line(stop.message)}")
