@@ -5,6 +5,14 @@
   green and blue. Files with 16-bit samples are refused, and never rounded.
 - **Can a finished picture be resized, turned or given a border?** The spec names only a crop, so
   only a crop is looked for. Any other picture is still stored exactly, but in a larger file.
+- **Are the sitter and the backdrop ever adjusted separately?** A file has one adjustment. A backdrop
+  that's darkened or recolored by itself makes a difference 18% to 95% of what the picture would
+  take with no original. A second adjustment would need a new format.
+- **Do the editors mix colors in linear light, or after a curve that clips?** A change of color
+  profile does the first. Such a mix is learned only roughly, and can cost over half of what the
+  picture would with no original, which falls short of rule 5. A better fit needs no new format.
+- **Do differences ever come from strangers?** They're taken to be the company's own, so there's no
+  limit on what one unpacks to. A forged file of 200 KB can ask for more memory than there is.
 
 ## Rules that must always hold
 1. My original plus the difference gives me back my finished picture, byte for byte.
@@ -28,6 +36,8 @@
   is left, as after a blur, heavy JPEG compression, or posterizing along with a new backdrop.
 - A tone curve that turns back may be learned wrongly near its turn, most of all among stripes.
 - A file that `-o` names is replaced, unless it's an input or the place where the map is printed.
+- `-o` refuses a named pipe and `>(command)`. To pipe a picture, use `unpack -o /dev/stdout`.
+- A run that's killed while it saves can leave a hidden temporary file, which the next save removes.
 - `pack` saves before it prints, so if only the map is lost, the difference is still good.
 - A blank picture packs very small, so a difference of a few hundred bytes can unpack to gigabytes.
 - A difference file has to unpack in every later version. A change to the format needs a new
