@@ -12,7 +12,7 @@ fn crop_found(original_file: [u8], order: Order) -> Crop? {
 test "a crop is found under any look, with retouching and a new backdrop" {
   original_file = sitting.photograph(120, 180)
   for look in Look.all {
-    (x, y) = (7 * Int(look) + 1, 19 - 3 * Int(look))
+    (x, y) = (7 * (Int(look) % 5) + 1, 19 - 3 * (Int(look) % 5))
     order = Order { x, y, width: 85, height: 120, look, heals_spots: true, has_new_backdrop: true }
     expect crop_found(original_file, order) == Crop { x, y }
   }

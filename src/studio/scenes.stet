@@ -2,7 +2,7 @@
 // its few looks. It shares none of the coder's arithmetic.
 import random { Rng }
 import /src/picture { Picture, Side }
-import ./sitting { Color, blend, draw, per_channel, s_curve }
+import ./sitting { Color, blend, draw, mixed, per_channel, s_curve, weighted }
 
 // The range of a scene's samples. The last two run into white and black.
 pub table Lighting | darkest: F64 | brightest: F64 {
@@ -106,24 +106,16 @@ fn Curves.apply(self, color: Color) -> Color {
   curved
 }
 
-fn weighted(weights: Color, color: Color) -> F64 {
-  weights[0] * color[0] + weights[1] * color[1] + weights[2] * color[2]
-}
-
-fn Grade.mixed(self, color: Color) -> Color {
-  [weighted(@weights[0], color), weighted(@weights[1], color), weighted(@weights[2], color)]
-}
-
 fn Grade.apply(self, color: Color) -> Color {
   match @style {
     :untouched => color
     :curves => @before.apply(color)
     :posterized => per_channel(color, sample => 17.0 * (sample / 17.0).round())
     :negative => per_channel(color, sample => 255.0 - sample)
-    :mix => @mixed(color)
-    :mix_then_curves => @after.apply(@mixed(color))
-    :curves_then_mix => @mixed(@before.apply(color))
-    :curves_around_mix => @after.apply(@mixed(@before.apply(color)))
+    :mix => mixed(@weights, color)
+    :mix_then_curves => @after.apply(mixed(@weights, color))
+    :curves_then_mix => mixed(@weights, @before.apply(color))
+    :curves_around_mix => @after.apply(mixed(@weights, @before.apply(color)))
     :toned_gray => @after.apply([weighted([0.299, 0.587, 0.114], color); 3])
     :swapped_channels => [color[2], color[1], color[0]]
   }

@@ -2,6 +2,7 @@
 // and shares none of the coder's arithmetic.
 import random
 import /src/picture { Picture, Side }
+import ./profiles { Conversion, in_linear_light }
 
 pub type Color = [F64; 3]
 
@@ -105,17 +106,34 @@ pub fn photograph(width: Side, height: Side) -> List<u8> {
 
 pub type Look =
   | as_shot
-  | contrast  // a tone curve for each channel
-  | warm      // more saturation and warmth, and then a curve
-  | film      // a curve, and then less saturation
-  | sepia     // a curve, then gray, and then a curve for each channel
+  | contrast      // a tone curve for each channel
+  | warm          // more saturation and warmth, and then a curve
+  | film          // a curve, and then less saturation
+  | sepia         // a curve, then gray, and then a curve for each channel
+  | converted     // from Adobe RGB to sRGB
+  | linear_vivid  // more saturation, in linear light
+  | linear_gray   // gray, in linear light
+  | punchy        // levels that clip, and then more saturation
 
 pub fn s_curve(sample: F64, strength: F64) -> F64 {
   part = sample.clamp(0.0, 255.0) / 255.0
   255.0 * (part + strength * part * (1.0 - part) * (2.0 * part - 1.0))
 }
 
-fn saturate(color: Color, amount: F64) -> Color {
+// Stretches the range from `black` to `white`, and rounds to 8 bits.
+pub fn levels(sample: F64, black: F64, white: F64) -> F64 {
+  (255.0 * (sample - black) / (white - black)).clamp(0.0, 255.0).round()
+}
+
+pub fn weighted(weights: Color, color: Color) -> F64 {
+  weights[0] * color[0] + weights[1] * color[1] + weights[2] * color[2]
+}
+
+pub fn mixed(weights: [Color; 3], color: Color) -> Color {
+  [weighted(weights[0], color), weighted(weights[1], color), weighted(weights[2], color)]
+}
+
+pub fn saturate(color: Color, amount: F64) -> Color {
   gray = 0.299 * color[0] + 0.587 * color[1] + 0.114 * color[2]
   blend([gray, gray, gray], color, amount)
 }
@@ -133,6 +151,10 @@ fn Look.apply(self, color: Color) -> Color {
       gray = saturate(per_channel(color, sample => s_curve(sample, 0.3)), 0.0)[0] / 255.0
       [255.0 * gray.pow(0.75), 255.0 * gray.pow(0.95), 255.0 * gray.pow(1.3)]
     }
+    :converted => Conversion.adobe_to_srgb.apply(color)
+    :linear_vivid => in_linear_light(color, light => saturate(light, 1.2))
+    :linear_gray => in_linear_light(color, light => saturate(light, 0.0))
+    :punchy => saturate(per_channel(color, sample => levels(sample, 70.0, 200.0)), 1.2)
   }
 }
 
