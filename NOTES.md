@@ -33,7 +33,7 @@
 - The original's prediction also follows the errors just before it, so dodging and burning are cheap.
 - A picture that's wider or taller than its original has no crop, and every tile uses its neighbors.
 - The crop can be missed if a picture is under 20 pixels across, or if little of the original's grain
-  is left, as after a blur, heavy JPEG compression, or posterizing along with a new backdrop.
+  is left, as after a blur, heavy JPEG compression, or posterizing or clipping along with a new backdrop.
 - A tone curve that turns back may be learned wrongly near its turn, most of all among stripes.
 - A file that `-o` names is replaced, unless it's an input or the place where the map is printed.
 - `-o` refuses a named pipe and `>(command)`. To pipe a picture, use `unpack -o /dev/stdout`.

@@ -30,6 +30,8 @@ table limits(style: Style) -> Limits {
   :mix_then_curves or :toned_gray => Limits { colors: 1200, usual: 20, worst: 150 }
   :curves_then_mix                => Limits { colors: 1500, usual: 20, worst: 150 }
   :curves_around_mix              => Limits { colors: 1500, usual: 40, worst: 250 }
+  :profile or :linear_saturation or :linear_mix or :linear_gray => Limits { colors: 1500, usual: 20, worst: 150 }
+  :levels_then_saturation or :levels_then_mix or :levels_then_profile => Limits { colors: 1500, usual: 20, worst: 150 }
 }
 
 // Returns a line for each thing that's wrong with a style's costs.

@@ -2,7 +2,8 @@
 // its few looks. It shares none of the coder's arithmetic.
 import random { Rng }
 import /src/picture { Picture, Side }
-import ./sitting { Color, blend, draw, mixed, per_channel, s_curve, weighted }
+import ./profiles { Conversion, in_linear_light }
+import ./sitting { Color, blend, draw, levels, mixed, per_channel, s_curve, saturate, weighted }
 
 // The range of a scene's samples. The last two run into white and black.
 pub table Lighting | darkest: F64 | brightest: F64 {
@@ -70,9 +71,25 @@ pub type Style =
   | curves_around_mix
   | toned_gray
   | swapped_channels
+  | profile            // a conversion from one color profile to another
+  | linear_saturation  // These three are done in linear light.
+  | linear_mix
+  | linear_gray
+  | levels_then_saturation  // These three begin with levels that clip.
+  | levels_then_mix
+  | levels_then_profile
 
 // An adjustment of some style, with amounts of its own.
-pub type Grade { style: Style, before: Curves, weights: [Color; 3], after: Curves }
+pub type Grade {
+  style: Style,
+  before: Curves,
+  weights: [Color; 3],
+  after: Curves,
+  conversion: Conversion,
+  saturation: F64,
+  black: F64,
+  white: F64,
+}
 
 data Curves { gain: Color, lift: Color, gamma: Color, contrast: F64 }
 
@@ -84,7 +101,16 @@ pub fn Grade.new(seed: u64, style: Style) -> Grade {
     row[channel] += 1.0 - row[0] - row[1] - row[2]
   }
 
-  Grade { style, before: Curves.new(edit rng), weights, after: Curves.new(edit rng) }
+  Grade {
+    style,
+    before: Curves.new(edit rng),
+    weights,
+    after: Curves.new(edit rng),
+    conversion: Conversion.all[rng.below(Conversion.all.size)],
+    saturation: between(edit rng, 0.6, 1.5),
+    black: between(edit rng, 10.0, 70.0),
+    white: between(edit rng, 190.0, 245.0),
+  }
 }
 
 fn Curves.new(edit rng: Rng) -> Curves {
@@ -106,6 +132,10 @@ fn Curves.apply(self, color: Color) -> Color {
   curved
 }
 
+fn Grade.leveled(self, color: Color) -> Color {
+  per_channel(color, sample => levels(sample, @black, @white))
+}
+
 fn Grade.apply(self, color: Color) -> Color {
   match @style {
     :untouched => color
@@ -118,6 +148,13 @@ fn Grade.apply(self, color: Color) -> Color {
     :curves_around_mix => @after.apply(mixed(@weights, @before.apply(color)))
     :toned_gray => @after.apply([weighted([0.299, 0.587, 0.114], color); 3])
     :swapped_channels => [color[2], color[1], color[0]]
+    :profile => @conversion.apply(color)
+    :linear_saturation => in_linear_light(color, light => saturate(light, @saturation))
+    :linear_mix => in_linear_light(color, light => mixed(@weights, light))
+    :linear_gray => in_linear_light(color, light => saturate(light, 0.0))
+    :levels_then_saturation => saturate(@leveled(color), @saturation)
+    :levels_then_mix => mixed(@weights, @leveled(color))
+    :levels_then_profile => @conversion.apply(@leveled(color))
   }
 }
 

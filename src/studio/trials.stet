@@ -50,11 +50,16 @@ pub fn cut_out(sitter: Picture, backdrop: Picture) -> List<u8> {
 pub fn all() -> List<Trial> {
   var found = List<Trial>(), backdrops: List<Texture?> = [none]
   for texture in Texture.all { backdrops.push(texture) }
-  for new_backdrop in backdrops + backdrops {
-    for style in Style.all {
-      for lighting in Lighting.all {
-        for texture in Texture.all {
-          found.push(Trial { seed: u64(found.size + 1), style, lighting, texture, new_backdrop })
+  twice_over = backdrops + backdrops
+
+  // The styles go ten at a time, so that a new one doesn't change the first ten's seeds.
+  for styles in Style.all.chunks(10) {
+    for new_backdrop in twice_over {
+      for style in styles {
+        for lighting in Lighting.all {
+          for texture in Texture.all {
+            found.push(Trial { seed: u64(found.size + 1), style, lighting, texture, new_backdrop })
+          }
         }
       }
     }
