@@ -6,6 +6,7 @@ import parallel
 import ./colors { Adjustment, level_count, lowest_level, middle_gray, mix_unit, tone_unit }
 import ./least_squares { System, Term }
 import ./pairs { Pair }
+import ./recipes { Recipe, Shape }
 
 // While they're fitted, the tables bend only at knots that are this many sample values apart.
 const spacing = 8
@@ -13,21 +14,27 @@ const tone_knots = 256 / spacing + 1
 const curve_knots = level_count / tone_unit / spacing + 1
 const first_curve_knot = F64(lowest_level / tone_unit)
 
-// Where each group of unknowns begins.
-const tones_at = 0
-const mix_at = tones_at + 3 * tone_knots
-const curves_at = mix_at + 9
-const unknown_count = curves_at + 3 * curve_knots
+// The unknowns are the knots of any tone tables, then the mix, and then the knots of any curves.
+fn mix_at(shape: Shape) -> Size {
+  if shape.has_tones { 3 * tone_knots } else { 0 }
+}
+
+fn curves_at(shape: Shape) -> Size { mix_at(shape) + 9 }
+
+fn unknown_count(shape: Shape) -> Size {
+  curves_at(shape) + (if shape.has_curves { 3 * curve_knots } else { 0 })
+}
 
 // An adjustment in floats, with a sample value as the unit. A curve stands in for each table of
 // steps.
 pub type Fit {
+  pub readonly recipe: Recipe,
   tones: [[F64; 256]; 3],
-  mix: [[F64; 3]; 3],
+  mix: [[F64; 3]; 3],               // Each row adds up to 1.
   curves: [[F64; curve_knots]; 3],  // the finished sample at each knot among the levels
 }
 
-pub fn Fit.unchanged() -> Fit {
+pub fn Fit.unchanged(recipe: Recipe) -> Fit {
   var tones = [0.0; 256], curve = [0.0; curve_knots]
   for sample in 0..256 { tones[sample] = F64(sample - middle_gray) }
   for knot in 0..curve_knots {
@@ -35,10 +42,16 @@ pub fn Fit.unchanged() -> Fit {
   }
 
   Fit {
+    recipe,
     tones: [tones; 3],
     mix: [[1.0, 0.0, 0.0], [0.0, 1.0, 0.0], [0.0, 0.0, 1.0]],
     curves: [curve; 3],
   }
+}
+
+// Lets a fit go on to learn curves after its mix.
+pub fn Fit.on_both_sides(self) -> Fit {
+  Fit { ..self, recipe: Recipe { ..@recipe, shape: :both_sides } }
 }
 
 // A place on a finished channel's curve: `part` of the way from a knot to the next one.
@@ -78,22 +91,46 @@ fn Fit.tolerance(self, pairs: [Pair]) -> F64 {
   max(7.0 * (misses.get(misses.size / 2) else 0.0), 2.0)
 }
 
+// Measures how far off a fit is, in a way that retouched pairs can't dominate.
+pub fn Fit.error(self, pairs: [Pair]) -> F64 {
+  pairs.sum(pair => {
+    var product = 1.0
+    for channel, sample in pair.finished {
+      miss = F64(sample) - @predict(pair, channel).sample.clamp(0.0, 255.0)
+      product *= 1.0 + miss * miss
+    }
+
+    product.ln()
+  })
+}
+
 // What a step aims for. A prediction is on target between the `low` and the `high` of its finished
 // sample, and is ignored if it's further off than `tolerance`.
 pub type Aim { low: [[F64; 256]; 3], high: [[F64; 256]; 3], tolerance: F64 }
 
-// Aims to come close to each sample.
-pub fn Fit.aim_close(self, pairs: [Pair]) -> Aim {
-  var samples = [0.0; 256]
-  for sample in 0..256 { samples[sample] = F64(sample) }
-  Aim { low: [samples; 3], high: [samples; 3], tolerance: @tolerance(pairs) }
+// Aims to come close to each sample. A fit that's still rough needs a wide `min_tolerance`, or
+// it would take a color that it hasn't learned yet for retouching, and never learn it.
+pub fn Fit.aim_close(self, pairs: [Pair], min_tolerance: F64) -> Aim {
+  Aim { ..Aim.to_round(0.5), tolerance: max(@tolerance(pairs), min_tolerance) }
 }
 
 // Aims to round to each sample, with `margin` to spare. Once a fit is close, only the pairs that
 // are near a step can say how to improve it, and the rest would add the noise of their own
 // rounding.
+pub fn Aim.to_round(margin: F64) -> Aim {
+  var low = [-F64.infinity(); 256], high = [F64.infinity(); 256]
+  for below in 0..255 {
+    (high[below], low[below + 1]) = (F64(below) + 0.5 - margin, F64(below) + 0.5 + margin)
+  }
+
+  Aim { low: [low; 3], high: [high; 3], tolerance: 6.0 * margin }
+}
+
+// Does the same, but puts any curves' steps where the pairs show them to be.
 pub fn Fit.aim_exact(self, pairs: [Pair], margin: F64) -> Aim {
-  var aim = Aim { ..@aim_close(pairs), tolerance: 6.0 * margin }
+  var aim = Aim.to_round(margin)
+  if not @recipe.shape.has_curves { return aim }
+
   for channel, steps in @rounded(pairs).steps {
     for below, step in steps {
       edge = @at_level(channel, F64(step) / F64(tone_unit)).sample
@@ -108,7 +145,7 @@ pub fn Fit.aim_exact(self, pairs: [Pair], margin: F64) -> Aim {
 // Returns how far a prediction has to move, and how much that matters, by Tukey's biweight.
 inline fn Aim.judge(self, channel: Int, sample: u8, predicted: F64) -> (F64, F64) {
   (low, high) = (@low[channel][Int(sample)], @high[channel][Int(sample)])
-  if is_clipped(sample) or low < predicted < high { return (0.0, 0.0) }
+  if low < predicted < high { return (0.0, 0.0) }
 
   miss = min(max(predicted, low), high) - predicted
   room = max(1.0 - miss * miss / (@tolerance * @tolerance), 0.0)
@@ -118,45 +155,77 @@ inline fn Aim.judge(self, channel: Int, sample: u8, predicted: F64) -> (F64, F64
 // What a bend at a knot costs, against a miss of the same size in every pair.
 pub data Stiffness { tones: F64, curves: F64 }
 
-// Takes one step toward the aim, unless the equations have no solution.
+// Takes one step toward the aim, with tone tables that bend only at their knots.
 pub fn Fit.improve(edit self, pairs: [Pair], aim: Aim, stiffness: Stiffness) {
+  @move_knots(pairs, aim, stiffness, keeps_bends: false)
+}
+
+// Takes one step toward the aim, with tone tables that may be jagged or have corners.
+pub fn Fit.refine(edit self, pairs: [Pair], aim: Aim, stiffness: Stiffness) {
+  if @recipe.shape.has_tones { @move_each_tone(pairs, aim) }
+  @move_knots(pairs, aim, stiffness, keeps_bends: true)
+}
+
+// Moves the knots and the mix, unless the equations have no solution. With `keeps_bends`, the bends
+// that the tone tables already have cost nothing.
+fn Fit.move_knots(edit self, pairs: [Pair], aim: Aim, stiffness: Stiffness, keeps_bends: Bool) {
+  shape = @recipe.shape
   var system = parallel.fold(
     pairs.size,
-    4,
-    System.new(unknown_count),
+    if pairs.size > 10_000 { 4 } else { 1 },
+    System.new(unknown_count(shape)),
     (edit part, at) => @add_pair(edit part, pairs[at], aim),
     (edit total, take part) => total.merge(part),
   )
 
   count = F64(pairs.size)
   for channel in 0..3 {
-    knots = List.filled_by(tone_knots, knot => @tone_at_knot(channel, knot))
-    add_bends(edit system, tones_at + channel * tone_knots, knots, count * stiffness.tones)
-    add_bends(
-      edit system,
-      curves_at + channel * curve_knots,
-      @curves[channel],
-      count * stiffness.curves,
-    )
-    add_anchors(edit system, channel)
+    if shape.has_tones {
+      knots = List.filled_by(tone_knots, knot => {
+        if keeps_bends { 0.0 } else { @tone_at_knot(channel, knot) }
+      })
+
+      add_bends(edit system, channel * tone_knots, knots, count * stiffness.tones)
+    }
+
+    if shape.has_curves {
+      first = curves_at(shape) + channel * curve_knots
+      add_bends(edit system, first, @curves[channel], count * stiffness.curves)
+    }
+
+    add_anchors(edit system, shape, channel)
   }
 
+  add_friction(edit system, shape)
   if system.solve(1e-9) is some(changes) { @apply(changes) }
 }
 
-// A table could be stretched, and the mix shrunk to match, with no change in any prediction. So
-// each row of the mix keeps its sum, and each first table is held at two knots.
-fn add_anchors(edit system: System, channel: Int) {
-  row = mix_at + 3 * channel
-  system.add([whole(row), whole(row + 1), whole(row + 2)], 0.0, 1e9)
+// A table could be stretched, and the mix or a curve shrunk to match, with no change in any
+// prediction. So each row of the mix keeps its sum, and if there are tables on both sides, each
+// first one is held at two knots.
+fn add_anchors(edit system: System, shape: Shape, channel: Int) {
+  row = mix_at(shape) + 3 * channel
+  system.add([whole(row), whole(row + 1), whole(row + 2)], 0.0, 1e12)
+  if shape is not :both_sides { return }
+
   for sample in [64, 160] {
-    system.add([whole(tones_at + channel * tone_knots + sample / spacing)], 0.0, 1e5)
+    system.add([whole(channel * tone_knots + sample / spacing)], 0.0, 1e5)
+  }
+}
+
+// Asks each unknown to stay put, so that one that few pairs bear on isn't thrown far off. A weight
+// of the mix is held harder than a knot, since it's multiplied by a whole tone.
+fn add_friction(edit system: System, shape: Shape) {
+  for unknown in 0..unknown_count(shape) {
+    is_weight = mix_at(shape) <= unknown < curves_at(shape)
+    system.add([whole(unknown)], 0.0, if is_weight { 1000.0 } else { 0.03 })
   }
 }
 
 fn whole(unknown: Size) -> Term { Term { unknown, factor: 1.0 } }
 
 fn Fit.add_pair(self, edit system: System, pair: Pair, aim: Aim) {
+  shape = @recipe.shape
   for channel, sample in pair.finished {
     point = @predict(pair, channel)
     (miss, weight) = aim.judge(channel, sample, point.sample)
@@ -167,21 +236,26 @@ fn Fit.add_pair(self, edit system: System, pair: Pair, aim: Aim) {
     var terms = [Term { unknown: 0, factor: 0.0 }; 11]
     for from in 0..3 {
       original = Int(pair.original[from])
-      knot = tones_at + from * tone_knots + original / spacing
+      knot = from * tone_knots + original / spacing
       part = F64(original % spacing) / F64(spacing)
       pull = point.slope * @mix[channel][from]
       terms[2 * from] = Term { unknown: knot, factor: pull * (1.0 - part) }
       terms[2 * from + 1] = Term { unknown: knot + 1, factor: pull * part }
       terms[6 + from] = Term {
-        unknown: mix_at + 3 * channel + from,
+        unknown: mix_at(shape) + 3 * channel + from,
         factor: point.slope * @tone(pair, from),
       }
     }
 
-    knot = curves_at + channel * curve_knots + point.knot
+    knot = curves_at(shape) + channel * curve_knots + point.knot
     terms[9] = Term { unknown: knot, factor: 1.0 - point.part }
     terms[10] = Term { unknown: knot + 1, factor: point.part }
-    system.add(terms, miss, weight)
+    match shape {
+      :mix_only => system.add(terms[6..9], miss, weight)
+      :after_mix => system.add(terms[6..], miss, weight)
+      :before_mix => system.add(terms[..9], miss, weight)
+      :both_sides => system.add(terms, miss, weight)
+    }
   }
 }
 
@@ -201,23 +275,31 @@ fn add_bends(edit system: System, first: Size, knots: [F64], stiffness: F64) {
 }
 
 fn Fit.apply(edit self, changes: [F64]) {
+  shape = @recipe.shape
   for channel in 0..3 {
-    for sample, edit tone in @tones[channel] {
-      knot = tones_at + channel * tone_knots + sample / spacing
-      part = F64(sample % spacing) / F64(spacing)
-      tone += (1.0 - part) * changes[knot] + part * changes[knot + 1]
+    if shape.has_tones {
+      for sample, edit tone in @tones[channel] {
+        knot = channel * tone_knots + sample / spacing
+        part = F64(sample % spacing) / F64(spacing)
+        tone += (1.0 - part) * changes[knot] + part * changes[knot + 1]
+      }
     }
 
-    for from in 0..3 { @mix[channel][from] += changes[mix_at + 3 * channel + from] }
-    for knot in 0..curve_knots {
-      @curves[channel][knot] += changes[curves_at + channel * curve_knots + knot]
+    for from in 0..3 {
+      @mix[channel][from] += changes[mix_at(shape) + 3 * channel + from]
+    }
+
+    if shape.has_curves {
+      for knot in 0..curve_knots {
+        @curves[channel][knot] += changes[curves_at(shape) + channel * curve_knots + knot]
+      }
     }
   }
 }
 
 // Moves each entry of the first tone tables by itself. An editor that rounds to 8 bits before it
 // mixes leaves jagged tables, which knots can't follow.
-pub fn Fit.improve_each_tone(edit self, pairs: [Pair], aim: Aim) {
+fn Fit.move_each_tone(edit self, pairs: [Pair], aim: Aim) {
   for from in 0..3 {
     pulls = parallel.fold(
       pairs.size,
@@ -259,13 +341,20 @@ pub fn Fit.rounded(self, pairs: [Pair]) -> Adjustment {
   var adjustment = Adjustment.unchanged()
   for channel in 0..3 {
     adjustment.tones[channel].copy_from(@tones[channel].map(tone => in_units(tone, tone_unit)))
-    adjustment.mix[channel].copy_from(@mix[channel].map(weight => in_units(weight, mix_unit)))
+    adjustment.mix[channel] = rounded_row(@mix[channel])
   }
 
-  tolerance = @tolerance(pairs)
+  // With no curves, the steps are all but known, so gentle retouching mustn't move them.
+  tolerance = if @recipe.shape.has_curves { @tolerance(pairs) } else { 0.55 }
   steps = parallel.filled_by(3, channel => @steps(adjustment, pairs, channel, tolerance))
   for channel in 0..3 { adjustment.steps[channel] = steps[channel] }
   adjustment
+}
+
+// The row still adds up to exactly 1, so rounding it doesn't move any gray.
+fn rounded_row(weights: [F64; 3]) -> [i16; 3] {
+  (red, blue) = (in_units(weights[0], mix_unit), in_units(weights[2], mix_unit))
+  [red, in_units(F64(mix_unit - Int(red) - Int(blue)), 1), blue]
 }
 
 fn in_units(value: F64, unit: Int) -> i16 {
@@ -300,13 +389,23 @@ fn Fit.steps(self, rounded: Adjustment, pairs: [Pair], channel: Int, tolerance: 
   for sample in 0..255 {
     crossing += on_curve[sample]
     lower += with_sample[sample]
-    earliest = if lower == 0 { 0 } else { up_to_level.partition_point(count => count < lower) + 1 }
-    latest = up_to_level.partition_point(count => count <= lower)
-
-    // Pairs of both kinds may share a level, which puts `latest` just before `earliest`.
-    at = crossing.clamp(min(earliest, latest), max(earliest, latest))
+    below = nearest_count(up_to_level, lower)
+    earliest = if below == 0 { 0 } else { up_to_level.partition_point(count => count < below) + 1 }
+    latest = up_to_level.partition_point(count => count <= below)
+    at = crossing.clamp(earliest, latest)
     steps[sample] = i16(lowest_level + min(at, level_count - 1))
   }
 
   steps
 }
+
+// A step can't part the pairs that share a level, as many do after clipping, so it goes with most
+// of them. Returns whichever of zero and these rising counts is nearest to `wanted`.
+fn nearest_count(counts: [u32], wanted: Int) -> Int {
+  at = counts.partition_point(count => count < wanted)
+  (under, over) = (if at == 0 { 0 } else { Int(counts[at - 1]) }, Int(counts[at]))
+  if wanted - under < over - wanted { under } else { over }
+}
+
+expect [0, 1, 3, 4, 5, 103].map(wanted => nearest_count([4, 4, 104], wanted))
+  == [0, 0, 4, 4, 4, 104]

@@ -2,8 +2,9 @@
 // make the smallest file. A poor fit only costs bytes, since every error is stored.
 import parallel
 import ./colors { Adjustment, Painter }
-import ./fit { Fit, Stiffness }
+import ./fit { Aim, Fit, Stiffness }
 import ./pairs { Pair, brightness }
+import ./recipes { Recipe, Shape }
 
 // `pixel_count` is the size of the picture that the pairs stand for.
 pub fn adjustment(pairs: [Pair], pixel_count: Size) -> Adjustment {
@@ -38,13 +39,24 @@ fn positive_adjustment(pairs: [Pair], pixel_count: Size) -> Adjustment {
   )
   if unmixed.bytes < worth_a_mix { return unmixed.adjustment }
 
-  fits = parallel.map(Shape.all, shape => close_fit(pairs, shape))
-  close = parallel.map(fits, fit => Candidate.of(fit.rounded(pairs), pairs, pixel_count))
-  best = close.find_min_by(candidate => candidate.bytes) else panic("there's a fit for each shape")
-  if unmixed.bytes <= close[best].bytes { return unmixed.adjustment }
+  // Each round has fewer fits and more pairs.
+  (few, more) = (spread(pairs, 4000), spread(pairs, 20_000))
+  rough = best_rough_fits(few, more)
+  (_, promise) = cheapest(rough, more, pixel_count)
+  if estimated_bytes(unmixed.adjustment, more, pixel_count) <= promise.bytes {
+    return unmixed.adjustment
+  }
 
-  exact = exact_fit(fits[best], pairs, Shape.all[best]).rounded(pairs)
-  cheaper(close[best], Candidate.of(exact, pairs, pixel_count)).adjustment
+  (best, close) = cheapest(parallel.map(rough, fit => close_fit(fit, more)), pairs, pixel_count)
+  if unmixed.bytes <= close.bytes { return unmixed.adjustment }
+
+  exact = exact_fit(best, pairs)
+  cheaper(close, Candidate.of(exact.rounded(pairs), pairs, pixel_count)).adjustment
+}
+
+fn spread(pairs: [Pair], max_count: Size) -> List<Pair> {
+  count = min(pairs.size, max_count)
+  List.filled_by(count, at => pairs[at * pairs.size / count])
 }
 
 // A mix's tables take up to this many bytes, so there's no point in fitting one to save less.
@@ -61,47 +73,101 @@ fn cheaper(take first: Candidate, take second: Candidate) -> Candidate {
   if second.bytes < first.bytes { second } else { first }
 }
 
-// Where an adjustment may have curves. The first has fewer unknowns, so it's the more precise
-// whenever it's enough.
-type Shape = after_mix | both_sides
+// Returns the first fit that's about as cheap as any. A later one has more unknowns, so it can seem
+// a little cheaper just by following retouched pairs.
+fn cheapest(fits: [Fit], pairs: [Pair], pixel_count: Size) -> (Fit, Candidate) {
+  candidates = parallel.map(fits, fit => Candidate.of(fit.rounded(pairs), pairs, pixel_count))
+  best = candidates.find_where(own => candidates.all(other => own.bytes <= 1.03 * other.bytes))
+    else panic("one of the fits is the cheapest")
+  (fits[best], candidates[best])
+}
+
+// Fits every recipe to a few pairs, and returns the best of each shape, as judged by more. The
+// simplest come first.
+fn best_rough_fits(few: [Pair], more: [Pair]) -> List<Fit> {
+  fits = parallel.map(recipes.all(), recipe => {
+    fit = rough_fit(recipe, few)
+    (fit, fit.error(more))
+  })
+
+  var best = List<Fit>()
+  for shape in Shape.all {
+    rivals = fits.filter(((fit, _)) => fit.recipe.shape == shape)
+    (fit, _) = rivals.min_by(((_, error)) => error) else panic("there's a recipe for each shape")
+    best.push(fit)
+    if shape is :before_mix { best.push(with_curves(fit, few)) }
+  }
+
+  best
+}
 
 // A table that's this stiff stays straight.
 const rigid = 1e3
 
-fn Shape.stiffness(self, amount: F64) -> Stiffness {
-  Stiffness { tones: if self is :after_mix { rigid } else { amount }, curves: amount }
+// Starts with straight tables, and then lets them bend more and more. Tone tables with no curves
+// after them can loosen sooner, since there's no doubt about which side a bend belongs on.
+fn rough_fit(recipe: Recipe, pairs: [Pair]) -> Fit {
+  amounts = if recipe.shape.has_curves {
+    [rigid, rigid, 3.0, 0.3, 0.03, 0.01, 0.003, 0.001]
+  } else {
+    [rigid, 0.1, 0.003, 1e-4, 1e-5, 1e-5, 1e-5, 1e-5]
+  }
+
+  var fit = Fit.unchanged(recipe), tolerance = 512.0
+  for amount in amounts {
+    fit.improve(pairs, fit.aim_close(pairs, tolerance), Stiffness { tones: amount, curves: amount })
+    tolerance /= 2.0
+  }
+
+  fit.refine(pairs, fit.aim_close(pairs, 16.0), supple)
+  fit
 }
 
-// Starts with the mix alone, and then lets the tables bend more and more.
-fn close_fit(pairs: [Pair], shape: Shape) -> Fit {
-  count = min(pairs.size, 20_000)
-  few = List.filled_by(count, at => pairs[at * pairs.size / count])
-  var fit = Fit.unchanged()
-  for amount in [rigid, rigid, 3.0, 0.3, 0.03, 0.01, 0.003, 0.001, 0.001, 0.001] {
-    fit.improve(few, fit.aim_close(few), shape.stiffness(amount))
+const supple = Stiffness { tones: 1e-4, curves: 0.001 }
+
+// If both sides are fitted from the start, the curves can take a corner that belongs before the
+// mix. So they're also added to a fit that has learned its tone tables.
+fn with_curves(rough: Fit, pairs: [Pair]) -> Fit {
+  var fit = rough.on_both_sides()
+  for curves in [0.1, 0.01, 0.001, 0.001] {
+    fit.improve(pairs, fit.aim_close(pairs, 8.0), Stiffness { ..supple, curves })
   }
 
   fit
 }
 
-// Goes on until the fit rounds as the editor did, if the editor's arithmetic has this shape.
-fn exact_fit(take close: Fit, pairs: [Pair], shape: Shape) -> Fit {
+// Goes far enough to tell which fit will round best.
+fn close_fit(take rough: Fit, pairs: [Pair]) -> Fit {
+  var fit = rough
+  for tolerance in [16.0, 8.0, 4.0, 2.0] {
+    fit.refine(pairs, fit.aim_close(pairs, tolerance), supple)
+  }
+
+  for margin in [0.1, 0.05, 0.02] {
+    fit.refine(pairs, Aim.to_round(margin), stiffness_at(margin))
+  }
+
+  fit
+}
+
+// Goes on until the fit rounds as the editor did, if the editor's arithmetic follows its recipe.
+fn exact_fit(take close: Fit, pairs: [Pair]) -> Fit {
   var fit = close
-  if shape is :both_sides {
+  if fit.recipe.shape.has_tones {
     for _ in 0..2 {
-      fit.improve_each_tone(pairs, fit.aim_close(pairs))
-      fit.improve(pairs, fit.aim_close(pairs), Stiffness { tones: 1e-6, curves: 0.003 })
+      fit.refine(pairs, fit.aim_close(pairs, 12.0), Stiffness { tones: 1e-6, curves: 0.003 })
     }
   }
 
   for margin in [0.1, 0.05, 0.05, 0.02, 0.02, 0.01, 0.01, 0.005] {
-    aim = fit.aim_exact(pairs, margin)
-    if shape is :both_sides { fit.improve_each_tone(pairs, aim) }
-    fit.improve(pairs, aim, Stiffness { ..shape.stiffness(1e-7), curves: 1e-4 * margin })
+    fit.refine(pairs, fit.aim_exact(pairs, margin), stiffness_at(margin))
   }
 
   fit
 }
+
+// The smaller the margin, the fewer pairs there are to pull on a curve.
+fn stiffness_at(margin: F64) -> Stiffness { Stiffness { ..supple, curves: 1e-4 * margin } }
 
 // Adds the adjustment's own size to the entropy of its misses over the whole picture.
 fn estimated_bytes(candidate: Adjustment, pairs: [Pair], pixel_count: Size) -> F64 {

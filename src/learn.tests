@@ -81,6 +81,16 @@ test "black and white is learned, though a tenth of the pairs are retouched" {
   expect misses_per_thousand(adjustment(clean + retouched, large_picture), clean) <= 10
 }
 
+fn leveled(pixel: [Int; 3]) -> [Int; 3] {
+  per_channel(pixel, sample => (255 * (sample.clamp(70, 200) - 70) + 65) / 130)
+}
+
+test "a mix is learned after levels that clip" {
+  set_time_limit(120s)
+  pairs = pairs_under(6000, pixel => saturated(leveled(pixel)))
+  expect misses_per_thousand(adjustment(pairs, large_picture), pairs) <= 10
+}
+
 // Few pairs, equal pairs and clipped pairs all leave the equations nearly or wholly open.
 test "any pairs give an adjustment that's no worse than none" (pairs: List<Pair>) {
   set_time_limit(120s)

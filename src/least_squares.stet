@@ -12,8 +12,8 @@ pub fn System.new(size: Size) -> System {
 }
 
 // Asks for the terms to add up to `target`. They have to be in rising order of their unknowns.
-pub inline fn System.add<n>(edit self, terms: [Term; n], target: F64, weight: F64) {
-  for i in 0..n {
+pub inline fn System.add(edit self, terms: [Term], target: F64, weight: F64) {
+  for i in 0..terms.size {
     weighted = weight * terms[i].factor
     edit row = @products.chunk(terms[i].unknown, @size)
     for j in 0..=i { row[terms[j].unknown] += weighted * terms[j].factor }
