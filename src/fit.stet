@@ -2,9 +2,11 @@
 //
 // The floats here only propose numbers, which are then stored as integers. So a difference file
 // unpacks the same on any machine.
+import arrays
 import parallel
 import ./colors { Adjustment, level_count, lowest_level, middle_gray, mix_unit, tone_unit }
 import ./least_squares { System, Term }
+import ./light { Point, black, white }
 import ./pairs { Pair }
 import ./recipes { Recipe, Shape }
 
@@ -30,6 +32,7 @@ fn unknown_count(shape: Shape) -> Size {
 pub type Fit {
   pub readonly recipe: Recipe,
   tones: [[F64; 256]; 3],
+  lights: [[Point; 256]; 3],        // what's mixed for each tone, as `set_tones` works it out
   mix: [[F64; 3]; 3],               // Each row adds up to 1.
   curves: [[F64; curve_knots]; 3],  // the finished sample at each knot among the levels
 }
@@ -44,9 +47,19 @@ pub fn Fit.unchanged(recipe: Recipe) -> Fit {
   Fit {
     recipe,
     tones: [tones; 3],
+    lights: [lights_of(recipe, tones); 3],
     mix: [[1.0, 0.0, 0.0], [0.0, 1.0, 0.0], [0.0, 0.0, 1.0]],
     curves: [curve; 3],
   }
+}
+
+fn lights_of(recipe: Recipe, tones: [F64; 256]) -> [Point; 256] {
+  arrays.map(tones, tone => recipe.from.to_light(tone))
+}
+
+fn Fit.set_tones(edit self, channel: Int, new_tone: fn(Int, F64) -> F64) {
+  for sample, edit tone in @tones[channel] { tone = new_tone(sample, tone) }
+  @lights[channel] = lights_of(@recipe, @tones[channel])
 }
 
 // Lets a fit go on to learn curves after its mix.
@@ -58,18 +71,26 @@ pub fn Fit.on_both_sides(self) -> Fit {
 data OnCurve { knot: Int, part: F64, sample: F64, slope: F64 }
 
 inline fn Fit.at_level(self, channel: Int, level: F64) -> OnCurve {
-  position = (level - first_curve_knot) / F64(spacing)
+  tone = @recipe.to.to_tone(level)
+  position = (tone.value - first_curve_knot) / F64(spacing)
   knot = position.to_int_clamped(0, curve_knots - 2)
   part = position - F64(knot)
   rise = @curves[channel][knot + 1] - @curves[channel][knot]
-  OnCurve { knot, part, sample: @curves[channel][knot] + part * rise, slope: rise / F64(spacing) }
+  OnCurve {
+    knot,
+    part,
+    sample: @curves[channel][knot] + part * rise,
+    slope: tone.slope * rise / F64(spacing),
+  }
 }
 
-inline fn Fit.tone(self, pair: Pair, from: Int) -> F64 { @tones[from][Int(pair.original[from])] }
+inline fn Fit.light(self, pair: Pair, from: Int) -> Point {
+  @lights[from][Int(pair.original[from])]
+}
 
 inline fn Fit.predict(self, pair: Pair, channel: Int) -> OnCurve {
   var level = 0.0
-  for from in 0..3 { level += @mix[channel][from] * @tone(pair, from) }
+  for from in 0..3 { level += @mix[channel][from] * @light(pair, from).value }
   @at_level(channel, level)
 }
 
@@ -131,9 +152,10 @@ pub fn Fit.aim_exact(self, pairs: [Pair], margin: F64) -> Aim {
   var aim = Aim.to_round(margin)
   if not @recipe.shape.has_curves { return aim }
 
+  scale = @scale(pairs)
   for channel, steps in @rounded(pairs).steps {
     for below, step in steps {
-      edge = @at_level(channel, F64(step) / F64(tone_unit)).sample
+      edge = @at_level(channel, scale.level(F64(step))).sample
       aim.high[channel][below] = edge - margin
       aim.low[channel][below + 1] = edge + margin
     }
@@ -238,12 +260,12 @@ fn Fit.add_pair(self, edit system: System, pair: Pair, aim: Aim) {
       original = Int(pair.original[from])
       knot = from * tone_knots + original / spacing
       part = F64(original % spacing) / F64(spacing)
-      pull = point.slope * @mix[channel][from]
+      pull = point.slope * @mix[channel][from] * @light(pair, from).slope
       terms[2 * from] = Term { unknown: knot, factor: pull * (1.0 - part) }
       terms[2 * from + 1] = Term { unknown: knot + 1, factor: pull * part }
       terms[6 + from] = Term {
         unknown: mix_at(shape) + 3 * channel + from,
-        factor: point.slope * @tone(pair, from),
+        factor: point.slope * @light(pair, from).value,
       }
     }
 
@@ -278,11 +300,11 @@ fn Fit.apply(edit self, changes: [F64]) {
   shape = @recipe.shape
   for channel in 0..3 {
     if shape.has_tones {
-      for sample, edit tone in @tones[channel] {
+      @set_tones(channel, (sample, tone) => {
         knot = channel * tone_knots + sample / spacing
         part = F64(sample % spacing) / F64(spacing)
-        tone += (1.0 - part) * changes[knot] + part * changes[knot + 1]
-      }
+        tone + (1.0 - part) * changes[knot] + part * changes[knot + 1]
+      })
     }
 
     for from in 0..3 {
@@ -311,7 +333,7 @@ fn Fit.move_each_tone(edit self, pairs: [Pair], aim: Aim) {
       },
     )
 
-    for sample, pull in pulls { @tones[from][sample] += pull.total / pull.weight }
+    @set_tones(from, (sample, tone) => tone + pulls[sample].total / pulls[sample].weight)
   }
 }
 
@@ -328,25 +350,53 @@ fn Fit.pull(self, pair: Pair, from: Int, aim: Aim) -> Pull {
   for channel, sample in pair.finished {
     point = @predict(pair, channel)
     (miss, weight) = aim.judge(channel, sample, point.sample)
-    factor = point.slope * @mix[channel][from]
+    factor = point.slope * @mix[channel][from] * @light(pair, from).slope
     pull.add(Pull { total: weight * factor * miss, weight: weight * factor * factor })
   }
 
   pull
 }
 
+// How tones and levels are stored: what zero stands for, and how many go to one of the fit's units.
+data Scale { zero: F64, unit: Int }
+
+fn Scale.stored(self, level: F64) -> i16 { in_units(level - @zero, @unit) }
+inline fn Scale.level(self, stored: F64) -> F64 { @zero + stored / F64(@unit) }
+
+// Dark samples stand for so little light that 16 bits can barely tell them apart. So light gets the
+// whole range, which in a dark picture only goes up to twice the brightest that the pairs have.
+fn Fit.scale(self, pairs: [Pair]) -> Scale {
+  if @recipe.from is :plain { return Scale { zero: 0.0, unit: tone_unit } }
+
+  var darkest = black, brightest = black + 1.0
+  for pair in pairs {
+    for from in 0..3 {
+      value = @light(pair, from).value
+      if value < darkest { darkest = value }
+      if value > brightest { brightest = value }
+    }
+  }
+
+  top = max(brightest, min(2.0 * brightest - black, white))
+  Scale { zero: (darkest + top) / 2.0, unit: (65000.0 / (top - darkest)).to_int_clamped(1, 65000) }
+}
+
 // Rounds the fit to integers. A number that's out of range is clipped, and the adjustment is then
 // judged as it stands.
 pub fn Fit.rounded(self, pairs: [Pair]) -> Adjustment {
+  scale = @scale(pairs)
   var adjustment = Adjustment.unchanged()
   for channel in 0..3 {
-    adjustment.tones[channel].copy_from(@tones[channel].map(tone => in_units(tone, tone_unit)))
+    adjustment.tones[channel] = arrays.map(@lights[channel], point => scale.stored(point.value))
     adjustment.mix[channel] = rounded_row(@mix[channel])
   }
 
   // With no curves, the steps are all but known, so gentle retouching mustn't move them.
   tolerance = if @recipe.shape.has_curves { @tolerance(pairs) } else { 0.55 }
-  steps = parallel.filled_by(3, channel => @steps(adjustment, pairs, channel, tolerance))
+  steps = parallel.filled_by(3, channel => {
+    find_steps(@sample_at_each_level(channel, scale), adjustment, pairs, channel, tolerance)
+  })
+
   for channel in 0..3 { adjustment.steps[channel] = steps[channel] }
   adjustment
 }
@@ -361,17 +411,24 @@ fn in_units(value: F64, unit: Int) -> i16 {
   i16((value * F64(unit)).round().to_int_clamped(-32768, 32767))
 }
 
+// The list starts at the lowest level.
+fn Fit.sample_at_each_level(self, channel: Int, scale: Scale) -> List<F64> {
+  List.filled_by(level_count, at => {
+    @at_level(channel, scale.level(F64(lowest_level + at) + 0.5)).sample.clamp(0.0, 255.0)
+  })
+}
+
 // Turns a curve into steps. Each begins where the curve crosses a half, and moves only as far as it
 // takes to have as many pairs below it as have a lower sample. That finds an editor's own rounding
 // and clipping, which the curve smooths over.
-fn Fit.steps(self, rounded: Adjustment, pairs: [Pair], channel: Int, tolerance: F64) -> [i16; 255] {
-  // These lists start at the lowest level.
-  curve = List.filled_by(level_count, at => {
-    @at_level(channel, (F64(lowest_level + at) + 0.5) / F64(tone_unit)).sample.clamp(0.0, 255.0)
-  })
-
+fn find_steps(
+  curve: [F64],
+  rounded: Adjustment,
+  pairs: [Pair],
+  channel: Int,
+  tolerance: F64,
+) -> [i16; 255] {
   var up_to_level = List.filled(level_count, u32(0))
-
   var on_curve = [0; 256], with_sample = [0; 256]
   for sample in curve { on_curve[(sample + 0.5).to_int_clamped(0, 255)] += 1 }
   for pair in pairs {

@@ -1,4 +1,5 @@
 import random
+import ./studio/profiles { Conversion }
 
 fn per_channel<T: Plain>(pixel: [Int; 3], change: fn(Int) -> T) -> [T; 3] {
   [change(pixel[0]), change(pixel[1]), change(pixel[2])]
@@ -89,6 +90,18 @@ test "a mix is learned after levels that clip" {
   set_time_limit(120s)
   pairs = pairs_under(6000, pixel => saturated(leveled(pixel)))
   expect misses_per_thousand(adjustment(pairs, large_picture), pairs) <= 10
+}
+
+test "a change of profile is learned, though a tenth of the pairs are retouched" {
+  set_time_limit(120s)
+  conversion = each(Conversion.all)
+  clean = pairs_under(6000, pixel => {
+    converted = conversion.apply(per_channel(pixel, sample => F64(sample)))
+    per_channel([0, 1, 2], channel => converted[channel].round().to_int_clamped(0, 255))
+  })
+
+  retouched = clean[..600].map(pair => Pair { ..pair, finished: [200, 150, 120] })
+  expect misses_per_thousand(adjustment(clean + retouched, large_picture), clean) <= 10
 }
 
 // Few pairs, equal pairs and clipped pairs all leave the equations nearly or wholly open.

@@ -1,5 +1,6 @@
 // The kinds of adjustment that are tried. They're all stored in the same way, but a fit with fewer
 // unknowns is more precise whenever it's enough, and less likely to settle on a wrong answer.
+import ./light { Encoding }
 
 // Whether there are tone tables to learn before the mix, and curves after it.
 pub table Shape | has_tones: Bool | has_curves: Bool {
@@ -9,6 +10,19 @@ pub table Shape | has_tones: Bool | has_curves: Bool {
   both_sides    | true            | true
 }
 
-pub data Recipe { shape: Shape }
+// The tones are decoded `from` one encoding just before the mix, and encoded `to` another after it.
+pub data Recipe { shape: Shape, from: Encoding = :plain, to: Encoding = :plain }
 
-pub fn all() -> List<Recipe> { Shape.all.map(shape => Recipe { shape }) }
+const profiles = [Encoding.srgb, :adobe, :prophoto]
+
+// A table can make up for a wrong profile on its own side of the mix, so only one is tried there.
+pub fn all() -> List<Recipe> {
+  var recipes = Shape.all.map(shape => Recipe { shape })
+  for from in profiles {
+    recipes.push(Recipe { shape: :before_mix, from, to: from })
+    recipes.push(Recipe { shape: :after_mix, from, to: :srgb })
+    for to in profiles { recipes.push(Recipe { shape: :mix_only, from, to }) }
+  }
+
+  recipes
+}
