@@ -54,7 +54,13 @@ pub fn Fit.unchanged(recipe: Recipe) -> Fit {
 }
 
 fn lights_of(recipe: Recipe, tones: [F64; 256]) -> [Point; 256] {
-  arrays.map(tones, tone => recipe.from.to_light(tone))
+  arrays.map(tones, tone => {
+    if recipe.clips and not (black <= tone <= white) {
+      return Point { value: tone.clamp(black, white), slope: 0.0 }
+    }
+
+    recipe.from.to_light(tone)
+  })
 }
 
 fn Fit.set_tones(edit self, channel: Int, new_tone: fn(Int, F64) -> F64) {
@@ -65,6 +71,13 @@ fn Fit.set_tones(edit self, channel: Int, new_tone: fn(Int, F64) -> F64) {
 // Lets a fit go on to learn curves after its mix.
 pub fn Fit.on_both_sides(self) -> Fit {
   Fit { ..self, recipe: Recipe { ..@recipe, shape: :both_sides } }
+}
+
+// Rounds the tones to whole samples, as an editor that works in 8 bits does, and fixes them there.
+pub fn Fit.with_whole_tones(self) -> Fit {
+  var fit = Fit { ..self, recipe: Recipe { ..@recipe, shape: :mix_only } }
+  for channel in 0..3 { fit.set_tones(channel, (_, tone) => tone.round()) }
+  fit
 }
 
 // A place on a finished channel's curve: `part` of the way from a knot to the next one.

@@ -51,7 +51,13 @@ fn positive_adjustment(pairs: [Pair], pixel_count: Size) -> Adjustment {
   if unmixed.bytes <= close.bytes { return unmixed.adjustment }
 
   exact = exact_fit(best, pairs)
-  cheaper(close, Candidate.of(exact.rounded(pairs), pairs, pixel_count)).adjustment
+  var found = cheaper(close, Candidate.of(exact.rounded(pairs), pairs, pixel_count))
+  if exact.recipe.shape is :before_mix {
+    whole = exact_fit(exact.with_whole_tones(), more)
+    found = cheaper(found, Candidate.of(whole.rounded(pairs), pairs, pixel_count))
+  }
+
+  found.adjustment
 }
 
 fn spread(pairs: [Pair], max_count: Size) -> List<Pair> {

@@ -89,7 +89,7 @@ fn leveled(pixel: [Int; 3]) -> [Int; 3] {
 test "a mix is learned after levels that clip" {
   set_time_limit(120s)
   pairs = pairs_under(6000, pixel => saturated(leveled(pixel)))
-  expect misses_per_thousand(adjustment(pairs, large_picture), pairs) <= 10
+  expect misses_per_thousand(adjustment(pairs, large_picture), pairs) <= 3
 }
 
 test "a change of profile is learned, though a tenth of the pairs are retouched" {
