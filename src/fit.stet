@@ -187,8 +187,9 @@ inline fn Aim.judge(self, channel: Int, sample: u8, predicted: F64) -> (F64, F64
   (miss, room * room)
 }
 
-// What a bend at a knot costs, against a miss of the same size in every pair.
-pub data Stiffness { tones: F64, curves: F64 }
+// What a bend at a knot costs, against a miss of the same size in every pair. `friction` is what a
+// knot's move costs, against a miss in one pair.
+pub data Stiffness { tones: F64, curves: F64, friction: F64 = 0.03 }
 
 // Takes one step toward the aim, with tone tables that bend only at their knots.
 pub fn Fit.improve(edit self, pairs: [Pair], aim: Aim, stiffness: Stiffness) {
@@ -231,7 +232,7 @@ fn Fit.move_knots(edit self, pairs: [Pair], aim: Aim, stiffness: Stiffness, keep
     add_anchors(edit system, shape, channel)
   }
 
-  add_friction(edit system, shape)
+  add_friction(edit system, shape, stiffness.friction)
   if system.solve(1e-9) is some(changes) { @apply(changes) }
 }
 
@@ -250,10 +251,10 @@ fn add_anchors(edit system: System, shape: Shape, channel: Int) {
 
 // Asks each unknown to stay put, so that one that few pairs bear on isn't thrown far off. A weight
 // of the mix is held harder than a knot, since it's multiplied by a whole tone.
-fn add_friction(edit system: System, shape: Shape) {
+fn add_friction(edit system: System, shape: Shape, at_knots: F64) {
   for unknown in 0..unknown_count(shape) {
     is_weight = mix_at(shape) <= unknown < curves_at(shape)
-    system.add([whole(unknown)], 0.0, if is_weight { 1000.0 } else { 0.03 })
+    system.add([whole(unknown)], 0.0, if is_weight { 1000.0 } else { at_knots })
   }
 }
 

@@ -110,19 +110,26 @@ fn best_rough_fits(few: [Pair], more: [Pair]) -> List<Fit> {
 // A table that's this stiff stays straight.
 const rigid = 1e3
 
-// Starts with straight tables, and then lets them bend more and more. Tone tables with no curves
-// after them can loosen sooner, since there's no doubt about which side a bend belongs on.
+// Starts with straight tables and a wide tolerance, and then lets the tables bend more and more.
 fn rough_fit(recipe: Recipe, pairs: [Pair]) -> Fit {
-  amounts = if recipe.shape.has_curves {
-    [rigid, rigid, 3.0, 0.3, 0.03, 0.01, 0.003, 0.001]
-  } else {
-    [rigid, 0.1, 0.003, 1e-4, 1e-5, 1e-5, 1e-5, 1e-5]
-  }
-
   var fit = Fit.unchanged(recipe), tolerance = 512.0
-  for amount in amounts {
-    fit.improve(pairs, fit.aim_close(pairs, tolerance), Stiffness { tones: amount, curves: amount })
-    tolerance /= 2.0
+  if recipe.shape is :before_mix {
+    // With no curves to compete for a bend, the tables can loosen sooner. But they may have far to
+    // go, and a tone that overshoots into black stays there, so the steps are short.
+    for tones in [rigid, 0.1, 0.003, 1e-4, 1e-5, 1e-5, 1e-5, 1e-5] {
+      stiffness = Stiffness { tones, curves: rigid, friction: tolerance / 16.0 }
+      for _ in 0..2 {
+        fit.improve(pairs, fit.aim_close(pairs, tolerance), stiffness)
+      }
+
+      tolerance /= 2.0
+    }
+  } else {
+    for amount in [rigid, rigid, 3.0, 0.3, 0.03, 0.01, 0.003, 0.001] {
+      stiffness = Stiffness { tones: amount, curves: amount }
+      fit.improve(pairs, fit.aim_close(pairs, tolerance), stiffness)
+      tolerance /= 2.0
+    }
   }
 
   fit.refine(pairs, fit.aim_close(pairs, 16.0), supple)
