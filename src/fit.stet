@@ -35,6 +35,8 @@ pub type Fit {
   lights: [[Point; 256]; 3],        // what's mixed for each tone, as `set_tones` works it out
   mix: [[F64; 3]; 3],               // Each row adds up to 1.
   curves: [[F64; curve_knots]; 3],  // the finished sample at each knot among the levels
+  // whether the steps may stray from the curves, as an editor's rounding makes them
+  is_jagged: Bool,
 }
 
 pub fn Fit.unchanged(recipe: Recipe) -> Fit {
@@ -50,6 +52,7 @@ pub fn Fit.unchanged(recipe: Recipe) -> Fit {
     lights: [lights_of(recipe, tones); 3],
     mix: [[1.0, 0.0, 0.0], [0.0, 1.0, 0.0], [0.0, 0.0, 1.0]],
     curves: [curve; 3],
+    is_jagged: recipe.shape.has_curves,
   }
 }
 
@@ -70,7 +73,13 @@ fn Fit.set_tones(edit self, channel: Int, new_tone: fn(Int, F64) -> F64) {
 
 // Lets a fit go on to learn curves after its mix.
 pub fn Fit.on_both_sides(self) -> Fit {
-  Fit { ..self, recipe: Recipe { ..@recipe, shape: :both_sides } }
+  Fit { ..self, recipe: Recipe { ..@recipe, shape: :both_sides }, is_jagged: true }
+}
+
+// Jagged steps follow gentle retouching too, such as the rim of a dodged area. So this returns a
+// fit that has them with a smooth rival.
+pub fn Fit.with_smooth_rival(self) -> List<Fit> {
+  if @is_jagged { [self, Fit { ..self, is_jagged: false }] } else { [self] }
 }
 
 // Rounds the tones to whole samples, as an editor that works in 8 bits does, and fixes them there.
@@ -405,8 +414,7 @@ pub fn Fit.rounded(self, pairs: [Pair]) -> Adjustment {
     adjustment.mix[channel] = rounded_row(@mix[channel])
   }
 
-  // With no curves, the steps are all but known, so gentle retouching mustn't move them.
-  tolerance = if @recipe.shape.has_curves { @tolerance(pairs) } else { 0.55 }
+  tolerance = if @is_jagged { @tolerance(pairs) } else { 0.55 }
   steps = parallel.filled_by(3, channel => {
     find_steps(@sample_at_each_level(channel, scale), adjustment, pairs, channel, tolerance)
   })

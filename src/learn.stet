@@ -47,7 +47,8 @@ fn positive_adjustment(pairs: [Pair], pixel_count: Size) -> Adjustment {
     return unmixed.adjustment
   }
 
-  (best, close) = cheapest(parallel.map(rough, fit => close_fit(fit, more)), pairs, pixel_count)
+  fits = parallel.map(rough, fit => close_fit(fit, more)).flat_map(fit => fit.with_smooth_rival())
+  (best, close) = cheapest(fits, pairs, pixel_count)
   if unmixed.bytes <= close.bytes { return unmixed.adjustment }
 
   exact = exact_fit(best, pairs)

@@ -1,3 +1,4 @@
+import arrays
 import random
 import ./studio/profiles { Conversion }
 
@@ -67,6 +68,21 @@ test "a mix is learned, with a curve on either side of it" {
   })
 
   expect misses_per_thousand(adjustment(pairs, large_picture), pairs) <= 30
+}
+
+test "a curve after a mix is learned, though a sixth of the pairs are slightly dodged" {
+  set_time_limit(120s)
+  clean = pairs_under(6000, p => per_channel(p, sample => {
+    level = 1.2 * F64(sample) - 0.1 * F64(p[0] + p[1])
+    (level + level * (255.0 - level) / 500.0).round().to_int_clamped(0, 254)
+  }))
+
+  dodged = clean[..1200].map(pair => Pair {
+    ..pair,
+    finished: arrays.map(pair.finished, sample => sample + 1),
+  })
+
+  expect misses_per_thousand(adjustment(clean + dodged, large_picture), clean) <= 30
 }
 
 test "a negative's mix is learned too" {
