@@ -26,10 +26,17 @@ pub fn adjustment(pairs: [Pair], pixel_count: Size) -> Adjustment {
   ).adjustment
 }
 
-// Whether the original's brighter pixels tend to be the finished picture's darker ones.
+// Whether the original's brighter pixels tend to be the finished picture's darker ones. Clipping a
+// channel can give that impression, so the channels have to bear it out one by one too.
 fn is_negative(pairs: [Pair]) -> Bool {
-  mean = F64(pairs.sum(pair => brightness(pair.original))) / F64(pairs.size)
-  pairs.sum(pair => (F64(brightness(pair.original)) - mean) * F64(brightness(pair.finished))) < 0.0
+  trend(pairs, brightness) < 0.0
+    and [0, 1, 2].sum(channel => trend(pairs, pixel => Int(pixel[channel]))) < 0.0
+}
+
+// Returns a multiple of the covariance between a measure of the two pictures' pixels.
+fn trend(pairs: [Pair], measure: fn([u8; 3]) -> Int) -> F64 {
+  mean = F64(pairs.sum(pair => measure(pair.original))) / F64(pairs.size)
+  pairs.sum(pair => (F64(measure(pair.original)) - mean) * F64(measure(pair.finished)))
 }
 
 fn positive_adjustment(pairs: [Pair], pixel_count: Size) -> Adjustment {
