@@ -1,5 +1,6 @@
 // Checks that the sitter's colors are learned, whichever way a curve runs and whatever the new
 // backdrop is. There's no crop, so any stripes in the two backdrops line up.
+import parallel
 import /src/colors { Painter }
 import /src/crop { Crop }
 import /src/learn
@@ -17,6 +18,8 @@ table Edit  | style: Style {
   negative  | :negative
   solarized | :curves
   mix       | :mix
+  profile   | :profile
+  leveled   | :levels_then_saturation
 }
 
 fn Edit.apply(self, seed: u64, original: Picture) -> List<u8> {
@@ -31,19 +34,21 @@ fn Edit.apply(self, seed: u64, original: Picture) -> List<u8> {
   file
 }
 
-// Returns how many of each thousand samples in the oval the learned adjustment gets wrong.
-fn misses_per_thousand(original: Picture, finished: Picture) -> Int {
+// Returns how many of each thousand samples in the oval the learned adjustment gets wrong, or none
+// if levels have turned 99% of them black, which leaves nothing to learn.
+fn misses_per_thousand(original: Picture, finished: Picture) -> Int? {
   found = pairs.collect(original, Crop { x: 0, y: 0 }, finished)
-  var painted = List.filled(original.pixels.size, u8(0)), misses = 0, count = 0
+  var painted = List.filled(original.pixels.size, u8(0)), misses = 0, count = 0, blacks = 0
   Painter.new(learn.adjustment(found, width * height)).paint(original.pixels, edit painted)
   for at, sample in finished.pixels {
     if trials.is_in_oval(finished, at / 3 % width, at / 3 / width) {
       count += 1
+      blacks += Int(sample == 0)
       misses += Int(sample != painted[at])
     }
   }
 
-  1000 * misses / count
+  if 100 * blacks >= 99 * count { none } else { 1000 * misses / count }
 }
 
 // Colors that are learned from the wrong pixels get most samples wrong. But no patch that a curve's
@@ -63,11 +68,14 @@ fn main() -> u8 {
         original_file = scenes.scene(seed, width, height, lighting, texture)
         backdrop = scenes.scene(seed + 1, width, height, lighting, new_texture)
         original = picture.parse(original_file)
-        for change in Edit.all {
+        results = parallel.map(Edit.all, change => {
           sitter = change.apply(seed, original)
           finished = trials.cut_out(picture.parse(sitter), picture.parse(backdrop))
-          misses = misses_per_thousand(original, picture.parse(finished))
-          if misses > max_misses(change, texture, new_texture) {
+          (change, misses_per_thousand(original, picture.parse(finished)))
+        })
+
+        for (change, outcome) in results {
+          if outcome is some(misses) and misses > max_misses(change, texture, new_texture) {
             Console.print(
               "{change}, {lighting}, {texture} on {new_texture}: {misses} in 1,000 wrong"
             )

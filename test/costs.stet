@@ -1,4 +1,5 @@
 // Crops and adjusts many scenes, with no retouching, and checks how little each one costs.
+import parallel
 import /src/difference
 import /src/studio/scenes { Lighting, Style, Texture }
 import /src/studio/trials { Trial }
@@ -26,13 +27,21 @@ table limits(style: Style) -> Limits {
   :untouched or :swapped_channels => Limits { colors: 80, usual: 0, worst: 0 }
   :curves or :negative            => Limits { colors: 300, usual: 0, worst: 15 }
   :posterized                     => Limits { colors: 300, usual: 5, worst: 300 }
-  :mix                            => Limits { colors: 700, usual: 6, worst: 80 }
-  :mix_then_curves or :toned_gray => Limits { colors: 1200, usual: 20, worst: 150 }
-  :curves_then_mix                => Limits { colors: 1500, usual: 20, worst: 150 }
-  :curves_around_mix              => Limits { colors: 1500, usual: 40, worst: 250 }
-  :profile or :linear_saturation or :linear_mix or :linear_gray => Limits { colors: 1500, usual: 20, worst: 150 }
-  :levels_then_saturation or :levels_then_mix or :levels_then_profile => Limits { colors: 1500, usual: 20, worst: 150 }
+  :mix                            => Limits { colors: 700, usual: 4, worst: 15 }
+  :mix_then_curves or :toned_gray => Limits { colors: 1200, usual: 10, worst: 80 }
+  :curves_then_mix                => Limits { colors: 1500, usual: 10, worst: 100 }
+  :curves_around_mix              => Limits { colors: 1500, usual: 20, worst: 150 }
+  :profile or :linear_saturation  => Limits { colors: 900, usual: 4, worst: 15 }
+  :linear_mix or :linear_gray     => Limits { colors: 900, usual: 6, worst: 40 }
+  :levels_then_saturation         => Limits { colors: 1500, usual: 8, worst: 50 }
+  :levels_then_mix                => Limits { colors: 1500, usual: 8, worst: 150 }
+  :levels_then_profile            => Limits { colors: 1500, usual: 8, worst: 80 }
 }
+
+// Levels turn nine tenths of this scene black, which leaves too little to learn its mix from. Its
+// whole file is under 900 bytes.
+const nearly_black_seed = 237
+const nearly_black_worst = 350
 
 // Returns a line for each thing that's wrong with a style's costs.
 fn faults(style: Style) -> List<Text> {
@@ -44,7 +53,8 @@ fn faults(style: Style) -> List<Text> {
       trial = Trial { seed, style, lighting, texture }
       cost = cost_of(trial)
       shares.push(cost.tiles)
-      if not cost.is_crop_found or cost.tiles > limit.worst or cost.colors > limit.colors {
+      worst = if seed == nearly_black_seed { nearly_black_worst } else { limit.worst }
+      if not cost.is_crop_found or cost.tiles > worst or cost.colors > limit.colors {
         found.push("{trial} has {cost}")
       }
     }
@@ -56,7 +66,7 @@ fn faults(style: Style) -> List<Text> {
 }
 
 fn main() -> u8 {
-  all_faults = Style.all.flat_map(style => faults(style))
+  all_faults = parallel.map(Style.all, style => faults(style)).flat_map(found => found)
   for fault in all_faults { Console.print(fault) }
   if all_faults.is_empty() { 0 } else { 1 }
 }
