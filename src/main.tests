@@ -93,3 +93,104 @@ test "unpacking while the difference is replaced gives one picture or the other"
     () => check_concurrent("pack original original -o diff", "unpack original diff -o out")
   )
 }
+
+// The rest are the owner's own examples, with their whole reports.
+const example_rows: List<Text> = [
+  "ptgUzEjfebzJ6sZWdoHIxrXl0gqn87b1PZqZrmktsO3U9224xf2MvQyGplpErf87038J1ta6sKT4t2",
+  "WGmABMsBCkotq0ZcfcDOrHIPESvjRmeA6mOOCrlwBVLuOJm5ug1dTorWLN3phv7lsDbcwSf599sVR9",
+  "ubusu9jXPA383NR0esNm5CsiqyM9kvKaxcDkxYZxsKgCnB6nhdddVkMRjMcIFLpuch1HsXAPmEmpCA",
+  "FcoACpP4B1nFmccqqpHnXoA3qjud57uKhKz95PP3YTVcFyfBn73K587kvsQEZ5Pu0AHnPZRZrv7z9F",
+  "e2r9OQmcz5NiX9rQ2d3kSODKEVz7ynZan7kaN4qhzZXYy4oJd48mkQMv05JXYE6HCbfcSMhFJ3qMXi",
+  "cxfX4H5at1w0ef9IDynYtyoWF29zgeh6NZ4xGBA2TXCeO48mOt71EBhZJkx3klTjuF3vqI5aTkaPth",
+  "IhFYTMEHeHpA2swoXl3OaRdN6uI66DY6Kt73GYCNNCzjqXMxQviBfMjRZNls58xmKYwRN4fezP75lv",
+  "Pxult4bMbH8W1fZwZ09gklLFQK8eW79hlPER4VoNY1Qt27Sz4Mp5FTotxoVuIOHC5ZzGz0usCALaql",
+  "5IDSJN0xz8yNbjGeD9O6wMYt6fWqEoO7E5MXej7peti8dkzYLRNJT9IqbHpkWgnc8ufhrd4PsN4OSl",
+  "UjPA8i4TUfJxSaU4JjGAjn2tEGeykk34qGzIRt3zvkydBbr4Rbt9Yjfkh2M0aooJaE6TIl40CUT36R",
+  "7Syv2l1HLmgEN56wt7P15AMVc0OnqL2ZQLtY5EO1vZ1f5p5u4gQScMuHE9w7flTcFHI0MTpcmRevYM",
+  "6iSthG400G1ae2oNrN9b4UcaESjnxp4VVw0t2yOMzclAFeWG3GtJSsYnTTBulnbE4B7rvW6A8O71Au",
+  "WNnqrGfbzqMsR6PiNWuf7YkNfSn77qQn4PFWhPvaDKnkfpH1ghZus3KLQj6VeQ2l5TVbWXZlRnqcLu",
+  "OvVXM2xkkWnd9d8kR87dR5qT6QQ1Fg2mZizEMIFIuxBVz1cW6cljwospxK3m8NRwyxITh8omwlInbb",
+  "hms0SUu8IF8c8tZUZzkiyNDwwaCSiCbVY7UTAnhvsMJd5fEkRHdl1NpMvMbUQbyBoZLiNcilMsoBVu",
+  "IOxkUw7R1IQ9K7wqMv9IcIjxK32mFE1he4OMmkjJTiM1dI0w38fT8dY1MjIlqNdsE43rnPEWsHSW9d",
+  "4is6AcawHM262xemBRfZBY6csm2R9m0lmT6V7ffa4a9sHHHBefHOvQkOmGSJdSdeiB9i5g9WHuGvQr",
+  "iLLhLPNeM9akcXrIPBXtLw9WjHxIDpNCkEPLIbLJK9mq9LRKUM9SC8vktku9t2uTnIENsrx3Qkug3o",
+  "Z5vO1mlCgtcHac38a4PRJlo6px9PzypOC8UBsGfvYcgldAazkBRVcJoxvGw4RiawxgWyKnFw7KBJUf",
+  "zkfCyHnWbfsgiiDCVwW54AuzQt4Yz56UgZ6v4yG1eTFBTx4oK2Nk7BshvIcH4XO0RRpNlXEo4Hw7BC",
+  "AI2QhF38a1SBWwE4VVrmjvxjqIT8K6QEXMYiF7yVEwNG0W8Y5cVZQBqLNSl4PIl2bD9R3Ktica0oXv",
+  "ju0u1CKorYdQecChUVOpoEZIeINklma2mGYmo9aGEuwqKzKiTW66vQOShNqqgd3v5Td4XyenTpdFUy",
+  "xe82WOT3f2jU50CTUBG0y6SgkjckODI37HE2Cx8KBp2OqrKarzSKv4SsY7TZhkGXm779kSXyQIiPlN",
+  "ZmJ4eIVeZtbfGDRgPHarq0mXWmhZqLzrH6ragzxMZkVFM4Uv8TVm2F9pk8WkvUc7nmUID8HuiNk0xL",
+]
+
+const cropped_report = """
+  The finished picture is 20 x 20, cropped at (4, 3).
+
+        bytes
+            0  4 tiles predicted from the original (4 exactly)
+            0  0 tiles predicted from neighboring pixels (0 exactly)
+           64  tone tables and color mix
+           58  header, checksums and padding
+          122  in all, 10.17% of the raw pixels
+
+  +--+
+  |  |
+  +--+
+  bits per pixel       under 1/4   under 1   under 4   4 or more
+  from the original    (blank)     .         +         #
+  from the neighbors   -           ~         o         @
+
+  """
+
+const bordered_report = """
+  The finished picture is 30 x 28, which doesn't fit inside the original.
+
+        bytes
+            0  0 tiles predicted from the original (0 exactly)
+        1,897  4 tiles predicted from neighboring pixels (0 exactly)
+           64  tone tables and color mix
+           49  header, checksums and padding
+        2,010  in all, 79.76% of the raw pixels
+
+  +--+
+  |@@|
+  +--+
+  bits per pixel       under 1/4   under 1   under 4   4 or more
+  from the original    (blank)     .         +         #
+  from the neighbors   -           ~         o         @
+
+  """
+
+fn with_pictures(finished: Str, scene: fn()) {
+  original = "P6 26 24 255\n" + example_rows.join("")
+  scenarios.run(main, autostart: false, files: [("o.ppm", original), ("f.ppm", finished)], scene)
+}
+
+fn expect_round_trip(finished: Str, report: Str) {
+  with_pictures(finished, () => {
+    expect run_command("pack o.ppm f.ppm -o f.rpd") == CommandResult { stdout: report }
+    expect run_command("unpack o.ppm f.rpd -o back.ppm") == CommandResult {}
+    expect read_file("back.ppm") == finished
+
+    refused = run_command("unpack f.ppm f.rpd -o never.ppm")
+    expect refused.exit_code == 1 and refused.stdout == "" and refused.stderr.contains("checksum")
+  })
+}
+
+test "a crop with a comment in its header" with scenarios {
+  pixels = example_rows[3..23].map(row => row[12..72]).join("")
+  expect_round_trip("P6\n# sRGB\n20 20\n255\n{pixels}", cropped_report)
+}
+
+test "a picture with a border is stored by itself" with scenarios {
+  edge = "~".repeat(180)
+  pixels = example_rows.map(row => "~~~~~~{row}~~~~~~").join("")
+  expect_round_trip("P6 30 28 255\n{edge}{pixels}{edge}", bordered_report)
+}
+
+test "16-bit samples are refused" with scenarios {
+  with_pictures("P6 1 1 65535\naabbcc", () => {
+    refused = run_command("pack o.ppm f.ppm -o f.rpd")
+    expect refused.exit_code == 1 and refused.stdout == "" and refused.stderr.contains("16-bit")
+    expect read_file("f.rpd") is none
+  })
+}
