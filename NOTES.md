@@ -1,26 +1,17 @@
 # Notes
 
 ## Open questions
-- **What is a "raw pixel grid"?** Taken to be a binary PPM file (P6) with one byte for each of red,
-  green and blue. Files with 16-bit samples are refused, and never rounded.
-- **Can a finished picture be resized, turned or given a border?** The spec names only a crop, so
-  only a crop is looked for. Any other picture is still stored exactly, but in a larger file.
-- **Are the sitter and the backdrop ever adjusted separately?** A file has one adjustment. A backdrop
-  that's darkened or recolored by itself makes a difference 18% to 95% of what the picture would
-  take with no original. A second adjustment would need a new format.
-- **Do the editors mix colors in linear light, or after a curve that clips?** A change of color
-  profile does the first. Such a mix is learned only roughly, and can cost over half of what the
-  picture would with no original, which falls short of rule 5. A better fit needs no new format.
-- **Do differences ever come from strangers?** They're taken to be the company's own, so there's no
-  limit on what one unpacks to. A forged file of 200 KB can ask for more memory than there is.
+None.
 
 ## Rules that must always hold
-1. My original plus the difference gives me back my finished picture, byte for byte.
+1. My original plus the difference gives me back my finished picture, byte for byte, including every
+   difference that I've already stored.
 2. An original with the wrong checksum is refused.
 3. A damaged difference file is refused. It never gives me a wrong picture.
 4. Each tile uses the predictor with the lower measured cost, so a new backdrop doesn't lean on the
    old one.
-5. I pay for the retouching, and hardly at all for a crop or a color adjustment.
+5. I pay for the retouching, and hardly at all for a crop or a color adjustment, including a change
+   of color profile or levels that clip.
 6. The map accounts for every byte of the difference file.
 7. A command never overwrites its own inputs, and never leaves half a file.
 
@@ -33,7 +24,9 @@
 - The original's prediction also follows the errors just before it, so dodging and burning are cheap.
 - A picture that's wider or taller than its original has no crop, and every tile uses its neighbors.
 - The crop can be missed if a picture is under 20 pixels across, or if little of the original's grain
-  is left, as after a blur, heavy JPEG compression, or posterizing or clipping along with a new backdrop.
+  is left, as after a blur, heavy JPEG compression, or posterizing or clipping along with a new
+  backdrop.
+- A mix can be missed if levels turn nearly all of the picture black.
 - A tone curve that turns back may be learned wrongly near its turn, most of all among stripes.
 - A file that `-o` names is replaced, unless it's an input or the place where the map is printed.
 - `-o` refuses a named pipe and `>(command)`. To pipe a picture, use `unpack -o /dev/stdout`.
