@@ -2,7 +2,6 @@
 //
 // The floats here only propose numbers, which are then stored as integers. So a difference file
 // unpacks the same on any machine.
-import arrays
 import parallel
 import ./colors { Adjustment, level_count, lowest_level, middle_gray, mix_unit, tone_unit }
 import ./least_squares { System, Term }
@@ -35,8 +34,7 @@ pub type Fit {
   lights: [[Point; 256]; 3],        // what's mixed for each tone, as `set_tones` works it out
   mix: [[F64; 3]; 3],               // Each row adds up to 1.
   curves: [[F64; curve_knots]; 3],  // the finished sample at each knot among the levels
-  // whether the steps may stray from the curves, as an editor's rounding makes them
-  is_jagged: Bool,
+  is_jagged: Bool,                  // whether steps may leave the curves, to follow rounding
 }
 
 pub fn Fit.unchanged(recipe: Recipe) -> Fit {
@@ -57,13 +55,16 @@ pub fn Fit.unchanged(recipe: Recipe) -> Fit {
 }
 
 fn lights_of(recipe: Recipe, tones: [F64; 256]) -> [Point; 256] {
-  arrays.map(tones, tone => {
-    if recipe.clips and not (black <= tone <= white) {
-      return Point { value: tone.clamp(black, white), slope: 0.0 }
+  var lights = [Point { value: 0.0, slope: 0.0 }; 256]
+  for sample, tone in tones {
+    lights[sample] = if recipe.clips and not (black <= tone <= white) {
+      Point { value: tone.clamp(black, white), slope: 0.0 }
+    } else {
+      recipe.from.to_light(tone)
     }
+  }
 
-    recipe.from.to_light(tone)
-  })
+  lights
 }
 
 fn Fit.set_tones(edit self, channel: Int, new_tone: fn(Int, F64) -> F64) {
@@ -410,7 +411,7 @@ pub fn Fit.rounded(self, pairs: [Pair]) -> Adjustment {
   scale = @scale(pairs)
   var adjustment = Adjustment.unchanged()
   for channel in 0..3 {
-    adjustment.tones[channel] = arrays.map(@lights[channel], point => scale.stored(point.value))
+    adjustment.tones[channel].copy_from(@lights[channel].map(point => scale.stored(point.value)))
     adjustment.mix[channel] = rounded_row(@mix[channel])
   }
 

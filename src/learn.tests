@@ -1,4 +1,3 @@
-import arrays
 import random
 import ./studio/profiles { Conversion }
 
@@ -79,7 +78,7 @@ test "a curve after a mix is learned, though a sixth of the pairs are slightly d
 
   dodged = clean[..1200].map(pair => Pair {
     ..pair,
-    finished: arrays.map(pair.finished, sample => sample + 1),
+    finished: per_channel([0, 1, 2], at => pair.finished[at] + 1),
   })
 
   expect misses_per_thousand(adjustment(clean + dodged, large_picture), clean) <= 30
