@@ -7,13 +7,18 @@ None.
 1. My original plus the difference gives me back my finished picture, byte for byte, including every
    difference that I've already stored.
 2. An original with the wrong checksum is refused.
-3. A damaged difference file is refused. It never gives me a wrong picture.
+3. A damaged difference file or archive is refused. It never gives me a wrong picture.
 4. Each tile uses the predictor with the lower measured cost, so a new backdrop doesn't lean on the
    old one.
 5. I pay for the retouching, and hardly at all for a crop or a color adjustment, including a change
    of color profile or levels that clip.
 6. The map accounts for every byte of the difference file.
 7. A command never overwrites its own inputs, and never leaves half a file.
+8. My original and the archive alone give me back every version, byte for byte, under its own name,
+   including every archive that I've already stored.
+9. An archive is never larger than its versions' differences from `pack`, plus their names and 64
+   bytes for each version.
+10. The list accounts for every byte of the archive.
 
 ## Other rules
 - The original's checksum covers its whole file, so even a changed header comment makes it wrong.
@@ -33,5 +38,14 @@ None.
 - A run that's killed while it saves can leave a hidden temporary file, which the next save removes.
 - `pack` saves before it prints, so if only the map is lost, the difference is still good.
 - A blank picture packs very small, so a difference of a few hundred bytes can unpack to gigabytes.
-- A difference file has to unpack in every later version. A change to the format needs a new
-  signature in place of "RPD1", and the old decoder has to stay.
+- A difference file or an archive has to open in every later version. A change to a format needs a
+  new signature in place of "RPD1" or "RPA1", and the old decoder has to stay.
+- A version uses another as its base only if its difference is then smaller. In a tie, it uses the
+  original.
+- An archive's bytes depend only on the original and the versions' names and files, so `add` chooses
+  every base again.
+- Names are compared byte by byte, so `A.ppm` and `a.ppm` are two names, and so are two spellings of
+  an accent. The control characters are U+0000 to U+001F and U+007F to U+009F.
+- `extract` takes a name and not a path. One that starts with a dash has to follow `--`.
+- An archive's signature is its first four bytes. A file without all four "isn't an archive".
+- A damaged archive is reported before a wrong original, and that before a NAME that it lacks.
