@@ -33,6 +33,13 @@ pub fn make(original_file: [u8], take versions: List<Version>) -> List<u8> fails
   file
 }
 
+// Returns the file that `make` gives for an archive's versions and these together.
+pub fn add(original_file: [u8], file: [u8], take later: List<Version>) -> List<u8> fails Refusal {
+  var versions = unpack(original_file, file)
+  versions.append(later)
+  make(original_file, versions)
+}
+
 // The versions are in the order of their names.
 fn encode(original_file: [u8], versions: [Version]) -> List<u8> fails Refusal {
   _ = picture.parse(original_file) catch problem { fail :bad_original(problem) }

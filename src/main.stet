@@ -2,6 +2,7 @@
 import cli
 import io
 import system
+import ./archive { Version }
 import ./byte_map
 import ./difference { Refusal, Unpacked }
 import ./ledger { Ledger }
@@ -13,6 +14,11 @@ type Command =
   | pack(original: cli.File, finished: cli.File, Pack)  // make a difference file
   | unpack(original: cli.File, difference: cli.File, Unpack)  // get the finished picture back
   | map(original: cli.File, difference: cli.File, Mapping)  // show where a difference's bytes went
+  | archive(original: cli.File, finished: Files, Archive)  // keep several versions in one file
+  | add(original: cli.File, archive: cli.File, finished: Files, Archive)  // archive more versions
+  | extract(original: cli.File, archive: cli.File, name: Text, Unpack)  // get one version back
+
+type Files = List<cli.File> where it.size > 0
 
 data Pack {
   out: cli.File,  // where to save the difference
@@ -26,10 +32,15 @@ data Mapping {
   out: cli.File?,  // also save the map here, as a picture
 }
 
+data Archive {
+  out: cli.File,  // where to save the new archive
+}
+
 Command is cli.Cli
 Pack is cli.Cli { out as "-o --out" }
 Unpack is cli.Cli { out as "-o --out" }
 Mapping is cli.Cli { out as "-o --out" }
+Archive is cli.Cli { out as "-o --out" }
 
 // Why a run ended early.
 type Stop { exit_code: u8, message: Text }
@@ -43,27 +54,47 @@ const output_lost: u8 = 3
 claim never uses files except [files.read, io.save]
 claim never uses io.save except [save]
 
-// All that's ever saved is the coder's answer for the two files that the command line names, each
-// in its own role. It goes where `-o` says, once that's known to be neither of them.
+// All that's ever saved is the coder's answer for the files that the command line names, each in
+// its own role. It goes where `-o` says, once that's known to be none of them.
 claim before io.save(path, bytes, _) {
   any cli.read<Command>(_, _, _, _, _) returned command {
     match command {
-      :pack(original, finished, options) => is_output(path, options.out, original, finished)
+      :pack(original, finished, options) => is_output(path, options.out, [original, finished])
         and any difference.pack(first, second) returned packed {
           was_read(original, first) and was_read(finished, second) and bytes == packed.file
         }
-      :unpack(original, packed, options) => is_output(path, options.out, original, packed)
+      :unpack(original, packed, options) => is_output(path, options.out, [original, packed])
         and any difference.unpack(first, second) returned unpacked {
           was_read(original, first) and was_read(packed, second) and bytes == unpacked.finished_file
         }
       :map(original, packed, options) => options.out is some(out)
-        and is_output(path, out, original, packed)
+        and is_output(path, out, [original, packed])
         and any difference.unpack(first, second) returned unpacked {
           was_read(original, first)
             and was_read(packed, second)
             and any byte_map.as_picture(ledger, _) returned drawn {
               ledger == unpacked.ledger and bytes == drawn
             }
+        }
+      :archive(original, finished, options) => is_output(path, options.out, [original])
+        and is_output(path, options.out, finished)
+        and any archive.make(first, versions) returned made {
+          was_read(original, first) and were_read(finished, versions) and bytes == made
+        }
+      :add(original, kept, finished, options) => is_output(path, options.out, [original, kept])
+        and is_output(path, options.out, finished)
+        and any archive.add(first, second, versions) returned made {
+          was_read(original, first)
+            and was_read(kept, second)
+            and were_read(finished, versions)
+            and bytes == made
+        }
+      :extract(original, kept, name, options) => is_output(path, options.out, [original, kept])
+        and any archive.extract(first, second, wanted) returned rebuilt {
+          was_read(original, first)
+            and was_read(kept, second)
+            and wanted == system.raw_name_bytes(name)
+            and bytes == rebuilt
         }
     }
   }
@@ -73,10 +104,13 @@ spec fn was_read(input: cli.File, bytes: [u8]) -> Bool {
   any io.read(path, _) returned contents { path == input.path() and contents == bytes }
 }
 
-spec fn is_output(path: Path, out: cli.File, first: cli.File, second: cli.File) -> Bool {
+spec fn were_read(inputs: [cli.File], versions: [Version]) -> Bool {
+  versions.size == inputs.size and every at, input in inputs { was_read(input, versions[at].file) }
+}
+
+spec fn is_output(path: Path, out: cli.File, inputs: [cli.File]) -> Bool {
   path == out.path()
-    and io.is_same_file(path, first.path()) returned false
-    and io.is_same_file(path, second.path()) returned false
+    and every input in inputs { io.is_same_file(path, input.path()) returned false }
 }
 
 fn main() -> u8 {
@@ -101,6 +135,9 @@ fn run(command: Command) fails Stop {
     :pack(original, finished, options) => pack(original, finished, options)
     :unpack(original, packed, options) => unpack(original, packed, options)
     :map(original, packed, options) => map(original, packed, options)
+    :archive(original, finished, options) => make_archive(original, finished, options)
+    :add(original, kept, finished, options) => add(original, kept, finished, options)
+    :extract(original, kept, name, options) => extract(original, kept, name, options)
   }
 }
 
@@ -112,7 +149,7 @@ fn pack(original: cli.File, finished: cli.File, options: Pack) fails Stop {
     }
   }
 
-  keep_apart(options.out, original, finished)
+  keep_apart(options.out, [original, finished])
   keep_off_map(options.out)
   (original_file, finished_file) = (load(original), load(finished))
   packed = difference.pack(original_file, finished_file) catch refusal {
@@ -124,7 +161,7 @@ fn pack(original: cli.File, finished: cli.File, options: Pack) fails Stop {
 }
 
 fn unpack(original: cli.File, packed: cli.File, options: Unpack) fails Stop {
-  keep_apart(options.out, original, packed)
+  keep_apart(options.out, [original, packed])
   save(options.out, restore(original, packed).finished_file)
 }
 
@@ -137,7 +174,7 @@ fn map(original: cli.File, packed: cli.File, options: Mapping) fails Stop {
 
   unpacked = restore(original, packed)
   if options.out is some(out) {
-    keep_apart(out, original, packed)
+    keep_apart(out, [original, packed])
     keep_off_map(out)
     finished = picture.parse(unpacked.finished_file) catch _ {
       panic("an unpacked file is a picture")
@@ -170,10 +207,87 @@ fn explain(refusal: Refusal, original: cli.File, other: cli.File) -> Stop {
   Stop { exit_code: refused, message }
 }
 
-// Stops if saving the output would replace one of the two inputs, under any name.
-fn keep_apart(output: cli.File, first: cli.File, second: cli.File) fails Stop {
-  if is_same_file(output.path(), first.path()) or is_same_file(output.path(), second.path()) {
-    fail Stop { exit_code: cannot_start, message: "{output.text()}: it's one of the inputs" }
+fn make_archive(original: cli.File, finished: Files, options: Archive) fails Stop {
+  keep_apart(options.out, [original])
+  keep_apart(options.out, finished)
+  (original_file, versions) = (load(original), load_versions(finished))
+  made = archive.make(original_file, versions) catch refusal {
+    fail explain_archive(refusal, original.text(), options.out.text(), finished)
+  }
+
+  save(options.out, made)
+}
+
+fn add(original: cli.File, kept: cli.File, finished: Files, options: Archive) fails Stop {
+  keep_apart(options.out, [original, kept])
+  keep_apart(options.out, finished)
+  (original_file, kept_file, versions) = (load(original), load(kept), load_versions(finished))
+  made = archive.add(original_file, kept_file, versions) catch refusal {
+    fail explain_archive(refusal, original.text(), kept.text(), finished)
+  }
+
+  save(options.out, made)
+}
+
+fn extract(original: cli.File, kept: cli.File, name: Str, options: Unpack) fails Stop {
+  keep_apart(options.out, [original, kept])
+  (original_file, kept_file) = (load(original), load(kept))
+  rebuilt = archive.extract(original_file, kept_file, system.raw_name_bytes(name)) catch refusal {
+    fail explain_archive(refusal, original.text(), kept.text(), [])
+  }
+
+  save(options.out, rebuilt)
+}
+
+fn load_versions(finished: [cli.File]) -> List<Version> fails Stop {
+  var versions = List<Version>()
+  for input in finished {
+    versions.push(Version { name: name_of(input), file: load(input) })
+  }
+
+  versions
+}
+
+// Returns the last part of the path, as it was typed.
+fn name_of(input: cli.File) -> List<u8> {
+  (first, last) = input.text().cut_last('/')
+  system.raw_name_bytes(last else first)
+}
+
+// `kept` is the archive's path. A version is called by its path, if the command line gives one.
+fn explain_archive(
+  refusal: archive.Refusal,
+  original: Str,
+  kept: Str,
+  finished: [cli.File],
+) -> Stop {
+  message = match refusal {
+    :bad_original(problem) => "{original}: {problem.message}"
+    :bad_version(name, problem) => "{path_of(name, finished)}: {problem.message}"
+    :bad_name(name) => "{path_of(name, finished)}: its name has a control character or isn't UTF-8"
+    :repeated_name(name) => "{system.decode_file_name(name)}: two versions have this name"
+    :unknown_name(name) => "{system.decode_file_name(name)}: {kept} has no version of this name"
+    :not_an_archive => "{kept}: it isn't an archive"
+    :damaged => "{kept}: the archive is damaged"
+    :wrong_original => "{original}: wrong checksum: this isn't the original of {kept}"
+  }
+
+  Stop { exit_code: refused, message }
+}
+
+fn path_of(name: [u8], finished: [cli.File]) -> Text {
+  input =
+    finished.first_where(given => name_of(given) == name) else return system.decode_file_name(name)
+
+  input.text()
+}
+
+// Stops if saving the output would replace one of the inputs, under any name.
+fn keep_apart(output: cli.File, inputs: [cli.File]) fails Stop {
+  for input in inputs {
+    if is_same_file(output.path(), input.path()) {
+      fail Stop { exit_code: cannot_start, message: "{output.text()}: it's one of the inputs" }
+    }
   }
 }
 

@@ -1,6 +1,7 @@
 // These tests run the real main on a simulated machine.
 import server/scenarios {
   CommandResult, check_all_or_nothing, check_concurrent, read_file, read_file_bytes, run_command,
+  write_file,
 }
 
 const original_file = "P6 3 2 255\nabcdefghijklmnopqr"
@@ -91,6 +92,102 @@ test "whatever fails, an output is the old file or the whole new one" with scena
 test "unpacking while the difference is replaced gives one picture or the other" with scenarios {
   with_sitting(
     () => check_concurrent("pack original original -o diff", "unpack original diff -o out")
+  )
+}
+
+fn with_archive(scene: fn()) {
+  with_sitting(() => {
+    write_file("done/notes", "hello")
+    write_file("done/finished", original_file)
+    expect run_command("archive original finished -o kept") == CommandResult {}
+    scene()
+  })
+}
+
+test "add makes the file that archive would, and extract gives each version back" with scenarios {
+  with_archive(() => {
+    expect run_command("add original kept ./original -o later") == CommandResult {}
+    expect run_command("archive original original finished -o both") == CommandResult {}
+    expect read_file_bytes("later") == read_file_bytes("both")
+    for name in ["original", "finished"] {
+      expect run_command("extract original later {name} -o back") == CommandResult {}
+      expect read_file("back") == read_file(name)
+    }
+  })
+}
+
+test "an archive's bad input or name is named, and nothing is saved" with scenarios {
+  with_archive(() => {
+    write_file("done/a\u{7f}b", finished_file)
+    for command in ["archive original finished", "add original kept"] {
+      expect run_command("{command} done/notes -o out")
+        == stopped(1, "done/notes: it isn't a binary PPM (P6) picture")
+      expect run_command("{command} done/finished -o out")
+        == stopped(1, "finished: two versions have this name")
+      expect run_command("{command} done/a\u{7f}b -o out")
+        == stopped(1, `done/a\x7fb: its name has a control character or isn't UTF-8`)
+      expect run_command("{command} lost -o out") == stopped(2, "lost: no such file or folder")
+    }
+
+    expect run_command("archive notes finished -o out")
+      == stopped(1, "notes: it isn't a binary PPM (P6) picture")
+    expect run_command("extract original kept ./finished -o out")
+      == stopped(1, "./finished: kept has no version of this name")
+    expect run_command("archive original -o out").exit_code == 2
+    expect run_command("add original kept -o out").exit_code == 2
+    expect read_file_bytes("out") is none
+  })
+}
+
+test "every command refuses a wrong original, a damaged archive and any other file" with scenarios {
+  with_archive(() => {
+    write_file("cut", (read_file_bytes("kept") else [])[..50])
+    for (command, rest) in [("add", "original -o out"), ("extract", "finished -o out")] {
+      expect run_command("{command} finished kept {rest}")
+        == stopped(1, "finished: wrong checksum: this isn't the original of kept")
+      expect run_command("{command} original cut {rest}")
+        == stopped(1, "cut: the archive is damaged")
+      expect run_command("{command} original diff {rest}")
+        == stopped(1, "diff: it isn't an archive")
+    }
+
+    expect read_file_bytes("out") is none
+  })
+}
+
+test "an archive's output can't replace any input" with scenarios {
+  with_archive(() => {
+    for (command, inputs) in [
+      ("archive original finished notes", "original finished notes"),
+      ("add original kept finished notes", "original kept finished notes"),
+      ("extract original kept finished", "original kept"),
+    ] {
+      for name in inputs.words() {
+        expect run_command("{command} -o ./{name}")
+          == stopped(2, "./{name}: it's one of the inputs")
+      }
+    }
+
+    // A NAME isn't an input.
+    expect run_command("extract original kept finished -o finished") == CommandResult {}
+  })
+}
+
+test "whatever fails, an archive's output is the old file or the whole new one" with scenarios {
+  command = each(
+    "archive original original -o kept",
+    "add original kept original -o notes",
+    "extract original kept finished -o notes",
+  )
+  with_archive(() => check_all_or_nothing(command))
+}
+
+test "extracting while the archive is replaced gives one picture or the other" with scenarios {
+  with_archive(
+    () => check_concurrent(
+      "archive original done/finished -o kept",
+      "extract original kept finished -o out",
+    )
   )
 }
 
