@@ -3,6 +3,7 @@ import ./catalog { Catalog, Entry, Parsed }
 import ./chains
 import ./container
 import ./difference
+import ./listing
 import ./picture
 
 // A finished picture's file, and the name that it's kept under.
@@ -83,6 +84,8 @@ pub fn extract(original_file: [u8], file: [u8], name: [u8]) -> List<u8> fails Re
   for at in chain[1..] { rebuilt = rebuild(rebuilt, stored.entries[at]) }
   rebuilt
 }
+
+pub fn list(file: [u8]) -> Text fails Refusal { listing.as_text(parse(file), file.size) }
 
 // The original is known to be the right one, so any failure is the archive's.
 fn rebuild(base_file: [u8], entry: Entry) -> List<u8> fails Refusal {

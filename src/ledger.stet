@@ -64,7 +64,12 @@ pub fn Ledger.summary(self) -> Text {
     (@file_size, "in all, {share.to_fixed(2)}% of the raw pixels"),
   ]
 
-  var text = "The finished picture is {@width} x {@height}, {place}.\n\n{"bytes".pad_start(11)}\n"
+  "The finished picture is {@width} x {@height}, {place}.\n\n{byte_table(lines)}"
+}
+
+// Each line has a count of bytes, and what they're for.
+pub fn byte_table(lines: [(Int, Text)]) -> Text {
+  var text = "{"bytes".pad_start(11)}\n"
   for (bytes, use) in lines { text.add("{bytes.with_commas().pad_start(11)}  {use}\n") }
   text
 }

@@ -17,6 +17,8 @@ type Command =
   | archive(original: cli.File, finished: Files, Archive)  // keep several versions in one file
   | add(original: cli.File, archive: cli.File, finished: Files, Archive)  // archive more versions
   | extract(original: cli.File, archive: cli.File, name: Text, Unpack)  // get one version back
+  | verify(original: cli.File, archive: cli.File)  // rebuild and check every version
+  | list(archive: cli.File)  // show an archive's versions, and what each takes
 
 type Files = List<cli.File> where it.size > 0
 
@@ -96,6 +98,7 @@ claim before io.save(path, bytes, _) {
             and wanted == system.raw_name_bytes(name)
             and bytes == rebuilt
         }
+      :verify(_, _) | :list(_) => false
     }
   }
 }
@@ -129,7 +132,17 @@ fn main() -> u8 {
 
 fn run(command: Command) fails Stop {
   // Success means that the output was saved, so the finished picture can then be deleted.
-  claim if succeeds and (command is not :map(_, _, Mapping { out: none })) { io.save returned _ }
+  claim if succeeds
+      and (command is not :map(_, _, Mapping { out: none }) | :verify(_, _) | :list(_)) {
+    io.save returned _
+  }
+
+  // For `verify`, it means that all of that archive was rebuilt from that original.
+  claim if succeeds and command is :verify(original, kept) {
+    any archive.unpack(first, second) returned _ {
+      was_read(original, first) and was_read(kept, second)
+    }
+  }
 
   match command {
     :pack(original, finished, options) => pack(original, finished, options)
@@ -138,6 +151,8 @@ fn run(command: Command) fails Stop {
     :archive(original, finished, options) => make_archive(original, finished, options)
     :add(original, kept, finished, options) => add(original, kept, finished, options)
     :extract(original, kept, name, options) => extract(original, kept, name, options)
+    :verify(original, kept) => verify(original, kept)
+    :list(kept) => list(kept)
   }
 }
 
@@ -239,6 +254,24 @@ fn extract(original: cli.File, kept: cli.File, name: Str, options: Unpack) fails
   save(options.out, rebuilt)
 }
 
+fn verify(original: cli.File, kept: cli.File) fails Stop {
+  (original_file, kept_file) = (load(original), load(kept))
+  versions = archive.unpack(original_file, kept_file) catch refusal {
+    fail explain_archive(refusal, original.text(), kept.text(), [])
+  }
+
+  print("the result", versions.map(version => "{version.name.utf8_lossy()}: ok\n").join(""))
+}
+
+fn list(kept: cli.File) fails Stop {
+  kept_file = load(kept)
+  text = archive.list(kept_file) catch refusal {
+    fail explain_archive(refusal, "", kept.text(), [])
+  }
+
+  print("the list", text)
+}
+
 fn load_versions(finished: [cli.File]) -> List<Version> fails Stop {
   var versions = List<Version>()
   for input in finished {
@@ -315,7 +348,11 @@ fn save(output: cli.File, bytes: [u8]) fails Stop {
 }
 
 fn print_map(ledger: Ledger) fails Stop {
-  io.write_stdout("{ledger.summary()}\n{byte_map.as_text(ledger)}") catch e {
-    fail Stop { exit_code: output_lost, message: "the map wasn't printed: {e.unquoted()}" }
+  print("the map", "{ledger.summary()}\n{byte_map.as_text(ledger)}")
+}
+
+fn print(what: Str, text: Str) fails Stop {
+  io.write_stdout(text) catch e {
+    fail Stop { exit_code: output_lost, message: "{what} wasn't printed: {e.unquoted()}" }
   }
 }

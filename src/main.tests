@@ -116,6 +116,26 @@ test "add makes the file that archive would, and extract gives each version back
   })
 }
 
+test "verify and list go in the byte order of the names" with scenarios {
+  with_archive(() => {
+    write_file("done/Zoë 2", original_file)
+    expect run_command("add original kept 'done/Zoë 2' -o later") == CommandResult {}
+    expect run_command("verify original later")
+      == CommandResult { stdout: "Zoë 2: ok\nfinished: ok\n" }
+
+    expect run_command("pack original original -o same").exit_code == 0
+    sizes = ["same", "diff", "later"].map(name => (read_file_bytes(name) else []).size)
+    expect sizes[0] + sizes[1] + 41 == sizes[2]
+    expect run_command("list later").stdout.lines().map(line => line.trim()) == [
+      "bytes",
+      "{sizes[0]}  Zoë 2, 3 x 2, from the original",
+      "{sizes[1]}  finished, 2 x 2, from the original",
+      "41  names and checksums",
+      "{sizes[2]}  in all",
+    ]
+  })
+}
+
 test "an archive's bad input or name is named, and nothing is saved" with scenarios {
   with_archive(() => {
     write_file("done/a\u{7f}b", finished_file)
@@ -142,7 +162,11 @@ test "an archive's bad input or name is named, and nothing is saved" with scenar
 test "every command refuses a wrong original, a damaged archive and any other file" with scenarios {
   with_archive(() => {
     write_file("cut", (read_file_bytes("kept") else [])[..50])
-    for (command, rest) in [("add", "original -o out"), ("extract", "finished -o out")] {
+    for (command, rest) in [
+      ("add", "original -o out"),
+      ("extract", "finished -o out"),
+      ("verify", ""),
+    ] {
       expect run_command("{command} finished kept {rest}")
         == stopped(1, "finished: wrong checksum: this isn't the original of kept")
       expect run_command("{command} original cut {rest}")
@@ -151,6 +175,8 @@ test "every command refuses a wrong original, a damaged archive and any other fi
         == stopped(1, "diff: it isn't an archive")
     }
 
+    expect run_command("list cut") == stopped(1, "cut: the archive is damaged")
+    expect run_command("list diff") == stopped(1, "diff: it isn't an archive")
     expect read_file_bytes("out") is none
   })
 }

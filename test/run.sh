@@ -31,3 +31,20 @@ refuses 2 'one of the inputs' unpack original.ppm finished.rpd -o link.ppm
 # The map would follow the difference down the pipe.
 refuses 2 'the map is printed there' pack original.ppm finished.ppm -o /dev/stdout
 "$PROGRAM" unpack original.ppm finished.rpd -o /dev/stdout | cmp - finished.ppm
+
+"$PROGRAM" archive original.ppm finished.ppm -o sitting.rpa
+"$PROGRAM" extract original.ppm sitting.rpa finished.ppm -o /dev/stdout | cmp - finished.ppm
+ln sitting.rpa hard.rpa
+refuses 2 'one of the inputs' add original.ppm sitting.rpa link.ppm -o hard.rpa
+
+latin1=$(printf 'Zo\353.ppm')
+cp finished.ppm "$latin1"
+refuses 1 "isn't UTF-8" archive original.ppm "$latin1" -o never.rpa
+refuses 1 'no version of this name' extract original.ppm sitting.rpa "$latin1" -o never.ppm
+
+# This is good UTF-8, though its second character is one that arguments use to escape a bad byte.
+odd=$(printf '\055\364\217\273\253.ppm')
+cp finished.ppm "./$odd"
+"$PROGRAM" archive original.ppm "./$odd" -o odd.rpa
+test "$("$PROGRAM" verify original.ppm odd.rpa)" = "$odd: ok"
+"$PROGRAM" extract original.ppm odd.rpa -o /dev/stdout -- "$odd" | cmp - finished.ppm
