@@ -1,13 +1,15 @@
 // Saves a made-up sitting, to try the coder on.
 import cli
 import io
-import /src/picture
+import /src/picture { Picture }
+import ./products
 import ./sitting { Order }
 
 // Saves an original portrait and four finished versions of it, as PPM files.
 data Options {
   folder: cli.File,
   height: Height = 1500,  // the original's height in pixels
+  products: Bool,         // also save a sharpened master and what's made from it, in products/
 }
 
 type Height = Int where 30 <= it <= picture.max_side
@@ -25,9 +27,10 @@ fn main() -> u8 {
   original = picture.parse(original_file)
   whole = Order { x: 0, y: 0, width, height }
   close = Order { x: width / 11, y: height / 13, width: 4 * width / 5, height: 2 * height / 3 }
+  retouched = Order { ..close, look: :warm, heals_spots: true }
   orders = [
     ("proof", Order { ..whole, look: :contrast }),
-    ("retouched", Order { ..close, look: :warm, heals_spots: true }),
+    ("retouched", retouched),
     ("sepia", Order { ..close, look: :sepia, heals_spots: true }),
     ("backdrop", Order { ..close, look: :film, heals_spots: true, has_new_backdrop: true }),
   ]
@@ -35,5 +38,22 @@ fn main() -> u8 {
     io.save("{folder}/{name}.ppm", sitting.finish(original, order), durable: false)
   }
 
+  if options.products { save_products("{folder}/products", original, retouched) }
   0
+}
+
+fn save_products(folder: Path, original: Picture, retouched: Order) {
+  master_file = products.sharpen(picture.parse(sitting.finish(original, retouched)))
+  io.make_folders(folder)
+  io.save("{folder}/master.ppm", master_file, durable: false)
+
+  master = picture.parse(master_file)
+  for (name, order) in products.orders(master) {
+    io.save("{folder}/{name}.ppm", sitting.finish(master, order), durable: false)
+  }
+
+  for number in 1..=14 {
+    file = products.with_backdrop(original, master, retouched.x, retouched.y, u64(number))
+    io.save("{folder}/backdrop{number.zero_pad(2)}.ppm", file, durable: false)
+  }
 }

@@ -40,6 +40,11 @@ fn Point.neck(self) -> F64 { @oval(0.0, 0.6, 0.06, 0.1) }
 fn Point.blazer(self) -> F64 { @oval(0.0, 1.0, 0.3, 0.36) }
 fn Point.sitter(self) -> F64 { max(max(@hair(), @face()), max(@neck(), @blazer())) }
 
+// Returns how much of the original's pixel is the sitter, and not the backdrop.
+pub fn sitter_cover(original: Picture, x: Int, y: Int) -> F64 {
+  point_at(x, y, original.width, original.height).sitter()
+}
+
 // Returns how much of this point is under the spots, when they're `size` across.
 fn Point.spots(self, size: F64) -> F64 {
   radius = size / 2.0
