@@ -1,0 +1,47 @@
+import ./difference
+import ./studio/products
+import ./studio/sitting { Look, Order }
+
+fn guess(base: [u8], finished: [u8], crop: Crop = Crop { x: 0, y: 0 }) -> F64 {
+  bytes(picture.parse(base), crop, picture.parse(finished))
+}
+
+const whole = Order { x: 0, y: 0, width: 80, height: 120 }
+
+test "a plain crop is free, however narrow" {
+  base = sitting.photograph(80, 120)
+  order = Order { x: 5, y: 9, width: each(1, 7, 8, 75), height: each(1, 9, 111) }
+  expect guess(base, sitting.finish(picture.parse(base), order), Crop { x: 5, y: 9 }) == 0.0
+}
+
+test "sharpening is guessed at a little less than it costs" {
+  soft = sitting.photograph(80, 120)
+  sharp = products.sharpen(picture.parse(soft))
+  cost = F64(difference.pack(soft, sharp).file.size)
+  expect 0.5 * cost < guess(soft, sharp) < cost
+}
+
+// Most of the small portrait's patches have an edge, and none of the backdrop's do.
+test "a toned picture prefers its master to the original, and away from edges to other tones" {
+  has_edges = each(true, false)
+  soft = if has_edges {
+    sitting.photograph(80, 120)
+  } else {
+    sitting.finish(picture.parse(sitting.photograph(300, 300)), whole)
+  }
+
+  master = products.sharpen(picture.parse(soft))
+  toned = [Look.contrast, :warm, :film, :linear_gray].map(look => {
+    sitting.finish(picture.parse(master), Order { ..whole, look })
+  })
+
+  for own in toned {
+    expect guess(master, own) < guess(soft, own)
+    if has_edges { continue }
+    for other in toned {
+      expect other == own or guess(master, own) < guess(other, own)
+    }
+  }
+
+  expect guess(toned[3], master) > 10.0 * guess(master, toned[3])
+}
