@@ -25,6 +25,16 @@ const max_candidates = 12
 
 // Returns none if the finished picture is wider or taller than the original.
 pub fn find_crop(original: Picture, finished: Picture) -> Crop? {
+  search(original, finished, is_thorough: true)
+}
+
+// This is several times quicker than `find_crop` where there's no match, since it takes the first
+// proposal. It can miss a negative, or a sitter who has a new backdrop.
+pub fn guess_crop(original: Picture, finished: Picture) -> Crop? {
+  search(original, finished, is_thorough: false)
+}
+
+fn search(original: Picture, finished: Picture, is_thorough: Bool) -> Crop? {
   if finished.width > original.width or finished.height > original.height { return none }
   if finished.width == original.width and finished.height == original.height {
     return Crop { x: 0, y: 0 }
@@ -33,7 +43,7 @@ pub fn find_crop(original: Picture, finished: Picture) -> Crop? {
   (whole, part) = (Plane.of(original), Plane.of(finished))
   likely = best_matches(whole, part)
   first = agreement(original, likely[0].crop, finished)
-  if first.is_plain() { return first.crop }
+  if first.is_plain() or not is_thorough { return first.crop }
 
   by_detail = best_few(likely + best_matches(whole, part.negative()))
   proposals = by_detail + grain_matches(original, finished)
@@ -42,6 +52,10 @@ pub fn find_crop(original: Picture, finished: Picture) -> Crop? {
 
   // If the pictures share no grain, their detail is all there is to go by.
   if best.is_beyond_chance() { best.crop } else { by_detail[0].crop }
+}
+
+pub fn is_plain_match(original: Picture, crop: Crop, finished: Picture) -> Bool {
+  agreement(original, crop, finished).is_plain()
 }
 
 // How much of the finished picture has the original's grain, or its reverse, at a crop. `most` is
