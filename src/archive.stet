@@ -1,4 +1,5 @@
 // Keeps the versions of a sitting in one file, and gets them back from it.
+import ./bases
 import ./catalog { Catalog, Entry, Parsed }
 import ./chains
 import ./container
@@ -50,12 +51,9 @@ fn encode(original_file: [u8], versions: [Version]) -> List<u8> fails Refusal {
     _ = picture.parse(version.file) catch problem { fail :bad_version(version.name, problem) }
   }
 
-  differences = versions.map(version => {
-    (difference.pack(original_file, version.file) catch _ { panic("both are pictures") }).file
-  })
-
+  stored = bases.store(original_file, versions.map(version => version.file[..]))
   entries = List.filled_by(versions.size, at => {
-    Entry { name: versions[at].name, base: none, difference: differences[at] }
+    Entry { name: versions[at].name, base: stored[at].base, difference: stored[at].difference }
   })
 
   Catalog { original_checksum: container.checksum(original_file), entries }.to_file()

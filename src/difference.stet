@@ -45,7 +45,8 @@ pub fn pack(original_file: [u8], finished_file: [u8]) -> Packed fails Refusal {
   Packed { file, ledger: restored.ledger }
 }
 
-fn encode(original_file: [u8], finished_file: [u8]) -> List<u8> fails Refusal {
+// Returns the file that `pack` does, but leaves checking it to the caller.
+pub fn encode(original_file: [u8], finished_file: [u8]) -> List<u8> fails Refusal {
   original = picture.parse(original_file) catch problem { fail :bad_original(problem) }
   finished = picture.parse(finished_file) catch problem { fail :bad_finished(problem) }
   crop = locate.find_crop(original, finished)
