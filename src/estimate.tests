@@ -14,6 +14,13 @@ test "a plain crop is free, however narrow" {
   expect guess(base, sitting.finish(picture.parse(base), order), Crop { x: 5, y: 9 }) == 0.0
 }
 
+test "levels that clip are free, and undoing them isn't" {
+  base = sitting.photograph(80, 120)
+  pixels = picture.parse(base).pixels.map(sample => u8((2 * Int(sample) - 140).clamp(0, 255)))
+  clipped = picture.to_file(80, 120, pixels)
+  expect guess(base, clipped) == 0.0 and guess(clipped, base) > 1000.0
+}
+
 test "sharpening is guessed at a little less than it costs" {
   soft = sitting.photograph(80, 120)
   sharp = products.sharpen(picture.parse(soft))
