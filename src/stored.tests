@@ -10,8 +10,12 @@
 //   extreme    random tables, and a mix that clips at both ends
 //
 // A line of list.txt has a difference, its original, and the SHA-256 of the finished picture.
+//
+// sitting.rpa is an archive for portrait.ppm, with a chain of three whose bases lie on both sides.
+// sitting.txt has each of its versions' SHA-256 and name.
 import codec
 import sha256
+import ./archive
 import ./audit
 import ./difference
 
@@ -53,4 +57,23 @@ test "the first version's files haven't been remade" {
   names = ["proof", "sepia", "backdrop", "larger", "patchwork", "extreme"]
   expect digest_of(names.flat_map(name => copy stored("{name}.rpd")))
     == "7881aadcb2165b237cd25f9dca335da993d27b37cdb278f1694f6fbe18663859"
+}
+
+test "the stored archive gives its versions and its list, and hasn't been remade" {
+  file = stored("sitting.rpa")
+  expect digest_of(file) == "0a93e2f1898d7bdd28180bfebfd503d6311d9404a4b3f496a680d32ae975f182"
+
+  versions = archive.unpack(stored("portrait.ppm"), file)
+  expect versions.flat_map(version => concat([digest_of(version.file), "  ", version.name, "\n"]))
+    == stored("sitting.txt")
+  expect archive.list(file) == """
+          bytes
+            270  5x7.ppm, 60 x 90, from second pass.ppm
+            240  Zoë.ppm, 80 x 120, from the original
+            913  master.ppm, 64 x 96, from the original
+            466  second pass.ppm, 64 x 96, from master.ppm
+             77  names and checksums
+          1,966  in all
+
+    """
 }

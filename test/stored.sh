@@ -1,6 +1,6 @@
 #!/bin/sh
-# Unpacks the stored differences (see src/stored.tests) with the built program, whose vector code
-# the other tests of them don't run.
+# Unpacks the stored differences and archive (see src/stored.tests) with the built program, whose
+# vector code the other tests of them don't run.
 set -eu
 
 stored=$(dirname "$0")/../src/stored
@@ -9,3 +9,8 @@ while read -r difference original digest; do
   "$PROGRAM" unpack "$stored/$original" "$stored/$difference" -o finished.ppm
   echo "$digest  finished.ppm" | sha256sum -c --quiet || { echo "from $difference"; exit 1; }
 done < "$stored/list.txt"
+
+while read -r _ name; do
+  "$PROGRAM" extract "$stored/portrait.ppm" "$stored/sitting.rpa" "$name" -o "$name"
+done < "$stored/sitting.txt"
+sha256sum -c --quiet "$stored/sitting.txt"
