@@ -21,6 +21,14 @@ const rounds = 3
 
 // Every file has to be a picture. Ties are broken by the files' order.
 pub fn store(original_file: [u8], files: [[u8]]) -> List<Stored> {
+  claim result.size == files.size
+
+  // A version uses another only if that's smaller than using the original.
+  claim every at, own in result {
+    plain = encode(original_file, files[at])
+    if own.base is none { own.difference == plain } else { own.difference.size < plain.size }
+  }
+
   var choices = parallel.map(files, file => Choice.new(encode(original_file, file)))
   var guesses = guess(picture_of(original_file), files.map(file => picture_of(file)), choices)
   for _ in 0..rounds {

@@ -46,18 +46,32 @@ pub fn Entry.header(self) -> picture.Header? {
   picture.parse_header(parsed.contents.header) catch _ { return none }
 }
 
+// Each of its three varints takes at most ten bytes.
+pub spec fn Entry.max_size(self) -> Int { @name.size + @difference.size + 30 }
+
 pub fn Catalog.to_file(self) -> List<u8> {
+  // The signature, the two checksums and the count take at most 30 bytes.
+  claim result.size <= 30 + @entries.sum(entry => entry.max_size())
+
   var file = copy signature.bytes
   file.put_le64(@original_checksum)
   leb128.put(edit file, u64(@entries.size))
-  for entry in @entries {
-    cursor.put_length_prefixed(edit file, entry.name)
-    leb128.put(edit file, if entry.base is some(base) { u64(base + 1) } else { 0 })
-    cursor.put_length_prefixed(edit file, entry.difference)
+  for at, entry in @entries {
+    invariant file.size <= 22 + @entries[..at].sum(earlier => earlier.max_size())
+
+    put_entry(edit file, entry)
   }
 
   file.put_le64(checksum(file))
   file
+}
+
+fn put_entry(edit file: List<u8>, entry: Entry) {
+  claim file.size <= old file.size + entry.max_size()
+
+  cursor.put_length_prefixed(edit file, entry.name)
+  leb128.put(edit file, if entry.base is some(base) { u64(base + 1) } else { 0 })
+  cursor.put_length_prefixed(edit file, entry.difference)
 }
 
 pub fn parse(file: [u8]) -> Parsed fails Problem {

@@ -34,6 +34,9 @@ pub fn pack(original_file: [u8], finished_file: [u8]) -> Packed fails Refusal {
     result.ledger.file_size == result.file.size and result.ledger.is_balanced()
   }
 
+  // An archive's size is measured against `encode`.
+  claim if succeeds { result.file == encode(original_file, finished_file) }
+
   file = encode(original_file, finished_file)
 
   // The finished picture may be deleted once it's packed, so a bug mustn't get as far as a file.

@@ -108,7 +108,9 @@ spec fn was_read(input: cli.File, bytes: [u8]) -> Bool {
 }
 
 spec fn were_read(inputs: [cli.File], versions: [Version]) -> Bool {
-  versions.size == inputs.size and every at, input in inputs { was_read(input, versions[at].file) }
+  versions.size == inputs.size and every at, input in inputs {
+    versions[at].name == name_of(input) and was_read(input, versions[at].file)
+  }
 }
 
 spec fn is_output(path: Path, out: cli.File, inputs: [cli.File]) -> Bool {
@@ -273,8 +275,12 @@ fn list(kept: cli.File) fails Stop {
 }
 
 fn load_versions(finished: [cli.File]) -> List<Version> fails Stop {
+  claim if succeeds { were_read(finished, result) }
+
   var versions = List<Version>()
-  for input in finished {
+  for at, input in finished {
+    invariant were_read(finished[..at], versions)
+
     versions.push(Version { name: name_of(input), file: load(input) })
   }
 
@@ -317,7 +323,11 @@ fn path_of(name: [u8], finished: [cli.File]) -> Text {
 
 // Stops if saving the output would replace one of the inputs, under any name.
 fn keep_apart(output: cli.File, inputs: [cli.File]) fails Stop {
-  for input in inputs {
+  claim if succeeds { is_output(output.path(), output, inputs) }
+
+  for at, input in inputs {
+    invariant is_output(output.path(), output, inputs[..at])
+
     if is_same_file(output.path(), input.path()) {
       fail Stop { exit_code: cannot_start, message: "{output.text()}: it's one of the inputs" }
     }
