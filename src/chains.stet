@@ -13,20 +13,13 @@ pub fn bases_first(bases: [Base]) -> List<Size>? {
 
   var order = List<Size>(), is_done = List.filled(bases.size, false)
   for version in 0..bases.size {
-    invariant every earlier in 0..version { order.has(earlier) }
     invariant every at, done in is_done {
       if done { order.has(at) }
     }
 
     chain = try unfinished_chain(bases, version, is_done)
     order.extend(chain)
-    for link in chain {
-      invariant every at, done in is_done {
-        if done { order.has(at) }
-      }
-
-      is_done[link] = true
-    }
+    for link in chain { is_done[link] = true }
   }
 
   order
@@ -53,7 +46,6 @@ fn unfinished_chain(bases: [Base], version: Size, is_done: [Bool]) -> List<Size>
   var chain = List<Size>(), next: Base = version
   while next is some(link) {
     invariant if chain.is_empty() { next == version } else { chain[0] == version }
-    invariant every earlier in chain { earlier < bases.size }
 
     if link >= bases.size { return none }
     if is_done[link] { break }

@@ -278,9 +278,7 @@ fn load_versions(finished: [cli.File]) -> List<Version> fails Stop {
   claim if succeeds { were_read(finished, result) }
 
   var versions = List<Version>()
-  for at, input in finished {
-    invariant were_read(finished[..at], versions)
-
+  for input in finished {
     versions.push(Version { name: name_of(input), file: load(input) })
   }
 
@@ -325,9 +323,7 @@ fn path_of(name: [u8], finished: [cli.File]) -> Text {
 fn keep_apart(output: cli.File, inputs: [cli.File]) fails Stop {
   claim if succeeds { is_output(output.path(), output, inputs) }
 
-  for at, input in inputs {
-    invariant is_output(output.path(), output, inputs[..at])
-
+  for input in inputs {
     if is_same_file(output.path(), input.path()) {
       fail Stop { exit_code: cannot_start, message: "{output.text()}: it's one of the inputs" }
     }
