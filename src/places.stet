@@ -27,7 +27,11 @@ fn place(within: Base, whole: Picture, found: Crop?, part: Picture) -> Place? {
   if locate.is_plain_match(whole, crop, part) { Place { within, crop } } else { none }
 }
 
-// Returns where `part` was probably cut from `whole`, or none if it doesn't lie inside it.
+// The smaller the part, the longer a search takes and the less it can save. Looking for thumbnails
+// in every full-size version would take longer than all the rest.
+const max_search_ratio = 256
+
+// Returns where `part` was probably cut from `whole`, if it seems to lie inside it.
 pub fn crop_between(versions: [Picture], places: [Place?], whole: Size, part: Size) -> Crop? {
   if places[whole] is some(outer) and places[part] is some(inner) and outer.within == inner.within {
     x = try Size.of(inner.crop.x - outer.crop.x)
@@ -38,7 +42,9 @@ pub fn crop_between(versions: [Picture], places: [Place?], whole: Size, part: Si
     } else {
       none
     }
-  } else {
+  } else if versions[whole].pixels.size <= max_search_ratio * versions[part].pixels.size {
     locate.guess_crop(versions[whole], versions[part])
+  } else {
+    none
   }
 }

@@ -19,3 +19,10 @@ test "versions are found in each other, whether or not they're in the original" 
     expect crop_between(versions, places, first + 2, first + 1) is none
   }
 }
+
+test "a thumbnail that has no place isn't searched for in a large version" {
+  files = [80, 5, 4].map(side => scenes.scene(1, side, side, :even, :fine_grain))
+  versions = files.map(file => picture.parse(file))
+  expect crop_between(versions, [none, none, none], 0, 1) is not none
+  expect crop_between(versions, [none, none, none], 0, 2) is none
+}
