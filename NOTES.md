@@ -1,7 +1,9 @@
 # Notes
 
 ## Open questions
-None.
+- `restore` replaces a file that has a version's name, but that file can be the original or the
+  archive, as with `-o .` when a version is named like its original. Rule 7 wins: it exits with 2, as
+  the other commands do, and saves nothing. Should it save the other versions first?
 
 ## Rules that must always hold
 1. My original plus the difference gives me back my finished picture, byte for byte, including every
@@ -19,6 +21,8 @@ None.
 9. An archive is never larger than its versions' differences from `pack`, plus their names and 64
    bytes for each version.
 10. The list accounts for every byte of the archive.
+11. When `restore` exits with 0, every version is in the folder under its own name, byte for byte.
+12. A wrong original or a damaged archive changes nothing in the folder.
 
 ## Other rules
 - The original's checksum covers its whole file, so even a changed header comment makes it wrong.
@@ -50,3 +54,10 @@ None.
 - `extract` takes a name and not a path. One that starts with a dash has to follow `--`.
 - An archive's signature is its first four bytes. A file without all four "isn't an archive".
 - A damaged archive is reported before a wrong original, and that before a NAME that it lacks.
+- `restore` reports a bad original or archive before a bad FOLDER.
+- On a disk that takes two versions' names for one, such as `A.ppm` and `a.ppm`, `restore` keeps the
+  first, and stops at the second with exit code 3.
+- `restore` can't write a version whose name is held by a folder, a pipe, a symbolic link or a file
+  that you may not write. It never follows such a link, which would change another file.
+- An input can't be read through a symbolic link that's inside FOLDER and leads out of it. `restore`
+  then exits with 2, so give it the real path.
