@@ -179,7 +179,7 @@ fn pack(original: cli.File, finished: cli.File, options: Pack) fails Stop {
 
 fn unpack(original: cli.File, packed: cli.File, options: Unpack) fails Stop {
   keep_apart(options.out, [original, packed])
-  save(options.out, restore(original, packed).finished_file)
+  save(options.out, rebuild(original, packed).finished_file)
 }
 
 fn map(original: cli.File, packed: cli.File, options: Mapping) fails Stop {
@@ -189,7 +189,7 @@ fn map(original: cli.File, packed: cli.File, options: Mapping) fails Stop {
     }
   }
 
-  unpacked = restore(original, packed)
+  unpacked = rebuild(original, packed)
   if options.out is some(out) {
     keep_apart(out, [original, packed])
     keep_off_map(out)
@@ -203,7 +203,7 @@ fn map(original: cli.File, packed: cli.File, options: Mapping) fails Stop {
   print_map(unpacked.ledger)
 }
 
-fn restore(original: cli.File, packed: cli.File) -> Unpacked fails Stop {
+fn rebuild(original: cli.File, packed: cli.File) -> Unpacked fails Stop {
   (original_file, packed_file) = (load(original), load(packed))
   difference.unpack(original_file, packed_file) catch refusal {
     fail explain(refusal, original, packed)
@@ -257,12 +257,15 @@ fn extract(original: cli.File, kept: cli.File, name: Str, options: Unpack) fails
 }
 
 fn verify(original: cli.File, kept: cli.File) fails Stop {
+  versions = rebuild_all(original, kept)
+  print("the result", versions.map(version => "{version.name.utf8_lossy()}: ok\n").join(""))
+}
+
+fn rebuild_all(original: cli.File, kept: cli.File) -> List<Version> fails Stop {
   (original_file, kept_file) = (load(original), load(kept))
-  versions = archive.unpack(original_file, kept_file) catch refusal {
+  archive.unpack(original_file, kept_file) catch refusal {
     fail explain_archive(refusal, original.text(), kept.text(), [])
   }
-
-  print("the result", versions.map(version => "{version.name.utf8_lossy()}: ok\n").join(""))
 }
 
 fn list(kept: cli.File) fails Stop {
