@@ -17,6 +17,7 @@ type Command =
   | archive(original: cli.File, finished: Files, Archive)  // keep several versions in one file
   | add(original: cli.File, archive: cli.File, finished: Files, Archive)  // archive more versions
   | extract(original: cli.File, archive: cli.File, name: Text, Unpack)  // get one version back
+  | restore(original: cli.File, archive: cli.File, Restore)  // get every version back, in a folder
   | verify(original: cli.File, archive: cli.File)  // rebuild and check every version
   | list(archive: cli.File)  // show an archive's versions, and what each takes
 
@@ -38,11 +39,16 @@ data Archive {
   out: cli.File,  // where to save the new archive
 }
 
+data Restore {
+  out: cli.File,  // the folder to save them in, which has to exist
+}
+
 Command is cli.Cli
 Pack is cli.Cli { out as "-o --out" }
 Unpack is cli.Cli { out as "-o --out" }
 Mapping is cli.Cli { out as "-o --out" }
 Archive is cli.Cli { out as "-o --out" }
+Restore is cli.Cli { out as "-o --out FOLDER" }
 
 // Why a run ended early.
 type Stop { exit_code: u8, message: Text }
@@ -98,6 +104,12 @@ claim before io.save(path, bytes, _) {
             and wanted == system.raw_name_bytes(name)
             and bytes == rebuilt
         }
+      :restore(original, kept, options) => is_apart(path, [original, kept])
+        and any archive.unpack(first, second) returned versions {
+          was_read(original, first) and was_read(kept, second) and any version in versions {
+            path_in(options.out.path(), version) == path and bytes == version.file
+          }
+        }
       :verify(_, _) | :list(_) => false
     }
   }
@@ -114,8 +126,11 @@ spec fn were_read(inputs: [cli.File], versions: [Version]) -> Bool {
 }
 
 spec fn is_output(path: Path, out: cli.File, inputs: [cli.File]) -> Bool {
-  path == out.path()
-    and every input in inputs { io.is_same_file(path, input.path()) returned false }
+  path == out.path() and is_apart(path, inputs)
+}
+
+spec fn is_apart(path: Path, inputs: [cli.File]) -> Bool {
+  every input in inputs { io.is_same_file(path, input.path()) returned false }
 }
 
 fn main() -> u8 {
@@ -153,6 +168,7 @@ fn run(command: Command) fails Stop {
     :archive(original, finished, options) => make_archive(original, finished, options)
     :add(original, kept, finished, options) => add(original, kept, finished, options)
     :extract(original, kept, name, options) => extract(original, kept, name, options)
+    :restore(original, kept, options) => restore(original, kept, options)
     :verify(original, kept) => verify(original, kept)
     :list(kept) => list(kept)
   }
@@ -173,13 +189,13 @@ fn pack(original: cli.File, finished: cli.File, options: Pack) fails Stop {
     fail explain(refusal, original, finished)
   }
 
-  save(options.out, packed.file)
+  save(options.out.path(), packed.file)
   print_map(packed.ledger)
 }
 
 fn unpack(original: cli.File, packed: cli.File, options: Unpack) fails Stop {
   keep_apart(options.out, [original, packed])
-  save(options.out, rebuild(original, packed).finished_file)
+  save(options.out.path(), rebuild(original, packed).finished_file)
 }
 
 fn map(original: cli.File, packed: cli.File, options: Mapping) fails Stop {
@@ -197,7 +213,7 @@ fn map(original: cli.File, packed: cli.File, options: Mapping) fails Stop {
       panic("an unpacked file is a picture")
     }
 
-    save(out, byte_map.as_picture(unpacked.ledger, finished))
+    save(out.path(), byte_map.as_picture(unpacked.ledger, finished))
   }
 
   print_map(unpacked.ledger)
@@ -232,7 +248,7 @@ fn make_archive(original: cli.File, finished: Files, options: Archive) fails Sto
     fail explain_archive(refusal, original.text(), options.out.text(), finished)
   }
 
-  save(options.out, made)
+  save(options.out.path(), made)
 }
 
 fn add(original: cli.File, kept: cli.File, finished: Files, options: Archive) fails Stop {
@@ -243,7 +259,7 @@ fn add(original: cli.File, kept: cli.File, finished: Files, options: Archive) fa
     fail explain_archive(refusal, original.text(), kept.text(), finished)
   }
 
-  save(options.out, made)
+  save(options.out.path(), made)
 }
 
 fn extract(original: cli.File, kept: cli.File, name: Str, options: Unpack) fails Stop {
@@ -253,7 +269,47 @@ fn extract(original: cli.File, kept: cli.File, name: Str, options: Unpack) fails
     fail explain_archive(refusal, original.text(), kept.text(), [])
   }
 
-  save(options.out, rebuilt)
+  save(options.out.path(), rebuilt)
+}
+
+fn restore(original: cli.File, kept: cli.File, options: Restore) fails Stop {
+  versions = rebuild_all(original, kept)
+  folder = options.out.path()
+  found = stat(folder) else fail cannot_write(io.error(folder, :missing))
+  if found.kind != :folder { fail cannot_write(io.error(folder, :not_folder)) }
+
+  // A clash with an input stops it before anything is saved. Other trouble waits for its turn.
+  for version in versions {
+    _ = output_for(version, folder, [original, kept]) catch stop {
+      if stop.exit_code != output_lost { fail stop }
+    }
+  }
+
+  for version in versions {
+    save(output_for(version, folder, [original, kept]), version.file)
+  }
+}
+
+// Returns where the version is to be saved, or stops if that would replace one of the inputs.
+fn output_for(version: Version, folder: Path, inputs: [cli.File]) -> Path fails Stop {
+  path = path_in(folder, version) else {
+    name = system.decode_file_name(version.name)
+    fail Stop { exit_code: output_lost, message: "{name}: a file can't have this name" }
+  }
+
+  for input in inputs {
+    is_input = io.is_same_file(path, input.path()) catch e { fail cannot_write(e) }
+    if is_input {
+      fail Stop { exit_code: cannot_start, message: "{path.display()}: it's one of the inputs" }
+    }
+  }
+
+  path
+}
+
+// It's none for `.` and `..`, which only a forged archive has.
+fn path_in(folder: Path, version: Version) -> Path? {
+  folder.inside(system.decode_file_name(version.name))
 }
 
 fn verify(original: cli.File, kept: cli.File) fails Stop {
@@ -346,14 +402,20 @@ fn is_same_file(first: Path, second: Path) -> Bool fails Stop {
   }
 }
 
+fn stat(output: Path) -> io.Stat? fails Stop {
+  io.stat(output) catch e { fail cannot_write(e) }
+}
+
 fn load(input: cli.File) -> List<u8> fails Stop {
   io.read(input.path()) catch e { fail Stop { exit_code: cannot_start, message: e.unquoted() } }
 }
 
-fn save(output: cli.File, bytes: [u8]) fails Stop {
-  io.save(output.path(), bytes) catch e {
-    fail Stop { exit_code: output_lost, message: e.unquoted() }
-  }
+fn save(path: Path, bytes: [u8]) fails Stop {
+  io.save(path, bytes) catch e { fail cannot_write(e) }
+}
+
+fn cannot_write(error: io.Error) -> Stop {
+  Stop { exit_code: output_lost, message: error.unquoted() }
 }
 
 fn print_map(ledger: Ledger) fails Stop {

@@ -1,8 +1,10 @@
 // These tests run the real main on a simulated machine.
 import server/scenarios {
   CommandResult, check_all_or_nothing, check_concurrent, read_file, read_file_bytes, run_command,
-  write_file,
+  main_host, write_file,
 }
+import ./catalog { Catalog, Entry }
+import ./container
 
 const original_file = "P6 3 2 255\nabcdefghijklmnopqr"
 const finished_file = "P6 # cropped\n2 2 255\ndefghimnoXYZ"
@@ -166,6 +168,7 @@ test "every command refuses a wrong original, a damaged archive and any other fi
       ("add", "original -o out"),
       ("extract", "finished -o out"),
       ("verify", ""),
+      ("restore", "-o done"),
     ] {
       expect run_command("{command} finished kept {rest}")
         == stopped(1, "finished: wrong checksum: this isn't the original of kept")
@@ -177,7 +180,7 @@ test "every command refuses a wrong original, a damaged archive and any other fi
 
     expect run_command("list cut") == stopped(1, "cut: the archive is damaged")
     expect run_command("list diff") == stopped(1, "diff: it isn't an archive")
-    expect read_file_bytes("out") is none
+    expect read_file_bytes("out") is none and read_file("done/finished") == original_file
   })
 }
 
@@ -215,6 +218,126 @@ test "extracting while the archive is replaced gives one picture or the other" w
       "extract original kept finished -o out",
     )
   )
+}
+
+fn picture_for(name: Str) -> Text { "P6 # {name}\n1 1 255\nabc" }
+
+// Archives a different picture under each name, as `kept`. The folder `lab` has one other file.
+fn with_versions(names: [Str], scene: fn()) {
+  with_sitting(() => {
+    for at, name in names { write_file("done/{at}/{name}", picture_for(name)) }
+    paths = List.filled_by(names.size, at => "'done/{at}/{names[at]}'").join(" ")
+    expect run_command("archive original {paths} -o kept") == CommandResult {}
+    write_file("lab/logo", "school")
+    scene()
+  })
+}
+
+fn has_versions(folder: Str, names: [Str]) -> Bool {
+  names.all(name => read_file("{folder}/{name}") == picture_for(name))
+}
+
+fn all_files() -> Map<Text, List<u8>> { main_host().edit_disk(disk => copy disk.files) }
+
+test "restore saves every version, replaces a stale copy and leaves the rest" with scenarios {
+  names: List<Str> = ["b", "B", "Zoë 2", "-o", ".hidden", "a\\b"]
+  folder = each("lab", "lab/", ".", "./lab/../lab/.")
+  place = if folder == "." { "." } else { "lab" }
+  with_versions(names, () => {
+    write_file("{place}/b", "stale")
+    before = all_files()
+    expect run_command("restore original kept -o {folder}") == CommandResult {}
+    expect has_versions(place, names)
+    expect all_files().size == before.size + names.size - 1
+    expect before.all((path, bytes) => bytes == "stale".bytes or all_files().get(path) == bytes)
+  })
+}
+
+test "restore needs a folder that exists" with scenarios {
+  with_versions(["a"], () => {
+    before = all_files()
+    expect run_command("restore original kept -o nowhere")
+      == stopped(3, "nowhere: no such file or folder")
+    expect run_command("restore original kept -o notes") == stopped(3, "notes: it isn't a folder")
+    expect run_command("restore original kept").exit_code == 2
+    expect run_command("restore finished kept -o nowhere").exit_code == 1
+    expect all_files() == before
+  })
+}
+
+test "restore goes in byte order, and stops at a file that can't be written" with scenarios {
+  is_denied = each(false, true)
+  with_versions(["c", "b", "a", "Z"], () => {
+    if is_denied {
+      main_host().edit_disk(disk => disk.denied.push("lab/b"))
+    } else {
+      write_file("lab/b/inner", "hello")
+    }
+
+    expect run_command("restore original kept -o lab/")
+      == stopped(3, if is_denied { "lab/b: access is denied" } else { "lab/b: it's a folder" })
+    expect has_versions("lab", ["Z", "a"]) and read_file("lab/c") is none
+  })
+}
+
+test "restore saves nothing if a version is named like an input in its folder" with scenarios {
+  name = each("original", "kept")
+  with_versions(["a", name], () => {
+    before = all_files()
+    expect run_command("restore original kept -o .")
+      == stopped(2, "./{name}: it's one of the inputs")
+    expect run_command("restore ./original ./kept -o lab/..")
+      == stopped(2, "lab/../{name}: it's one of the inputs")
+    expect all_files() == before
+
+    expect run_command("restore original kept -o lab") == CommandResult {}
+    expect has_versions("lab", ["a", name])
+  })
+}
+
+// Its own checksum is good. Its first version is sound, and its second has this name and base.
+fn write_forgery(name: Str, base: Size?) {
+  packed = read_file_bytes("diff") else panic("the sitting has a difference")
+  entries: List<Entry> = [
+    Entry { name: "+", base: none, difference: packed },
+    Entry { name, base, difference: packed },
+  ]
+  original_checksum = container.checksum(original_file)
+  write_file("forged", Catalog { original_checksum, entries }.to_file())
+}
+
+test "restore saves nothing if only the last version is damaged" with scenarios {
+  with_versions(["a"], () => {
+    write_forgery("last", 0)
+    before = all_files()
+    expect run_command("restore original forged -o lab")
+      == stopped(1, "forged: the archive is damaged")
+    expect all_files() == before
+  })
+}
+
+test "a forged name can't lead out of the folder" with scenarios {
+  with_versions(["a"], () => {
+    for (name, expected) in [
+      ("../notes", stopped(1, "forged: the archive is damaged")),
+      ("..", stopped(3, "..: a file can't have this name")),
+      (".", stopped(3, ".: a file can't have this name")),
+    ] {
+      write_forgery(name, none)
+      expect run_command("restore original forged -o lab") == expected
+    }
+
+    expect read_file("notes") == "hello" and read_file("lab/+") == finished_file
+  })
+}
+
+test "whatever fails, a restored file is the old one or the whole new one" with scenarios {
+  with_versions(["logo"], () => check_all_or_nothing("restore original kept -o lab"))
+}
+
+test "two restores can share a folder" with scenarios {
+  command = "restore original kept -o lab"
+  with_versions(["a", "logo"], () => check_concurrent(command, command))
 }
 
 // The rest are the owner's own examples, with their whole reports.
