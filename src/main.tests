@@ -440,3 +440,79 @@ test "16-bit samples are refused" with scenarios {
     expect read_file("f.rpd") is none
   })
 }
+
+const reorder_rows: List<Text> = [
+  "gNSWPH8prVqsUeQCtDR3zzX6hqo35uwZqxZOOHjkJQQrkaPehMvbfrn2yzL7C5Mg3PR4hLLOOxl3gV3FGRmr",
+  "CNnFZsGqgh0frrhbkVAhRHLfBERkIyDtFDBAM0gqEzpC3N8FeKjFTrKCb0Tz8BbwTKx8EqwtHmcOJEZqgygc",
+  "mtbaLGsH7Zwqhc9jXmaoq3GqlpnMR6vsUW5xcJ6MV8YWkGP1mxFyp9yIJX6uF68NcpP7BEXvfqZgimdS7jnq",
+  "FCiI5ydYgqTxIBAiCofjZUljbQ6oP3Q0w7MQ0JTcKADr9Eu7e3xdRP7PI0g63eB1h3d1P7keaYRtciy4Lja4",
+  "CDY3FTHbsfrpsRLPGaJYpUa7w5h2hzyCswU7vbqis9KZXTt9nHL15Cb5PeCvKyYMBqRW9AmYby3TEpy0HhWo",
+  "0pmq23epYfD3QJdbmRZRMPsXBDo5VeOeTTlTxDSmygMxEnWRwvFI1tdlNODi520rE5tIdjdHbRtFxOsxQ9Vl",
+  "iZbnGXei4Lo53t2zLE0MZwlwp23JOwv0HBhact35rktmZYmhG2Vo7ysMChyXhCXMWZeT0I07pdLInIIWLymI",
+  "fix3OE1hfXV8f3JLoo58giEJEuyGePQ44xh5Gv2rkDETXgOwcICuaWdIympIgwGSY77k6rBdlW9eBOvE0mJ4",
+  "84S48BjW8JIWSAtTpZsnkS9PhqpGOdnjnzqhooamVRQXtc5rJpov9iodZr0laJ20AOGr8FCXpVdF4jDnTUPq",
+  "977mGL6Pt7hFOzbEIuBusIu1IeZPavepk9mCqCF7TyWyazKp2TesfGMKnXQVHE88Z848ATZDvxy3KETVqyrx",
+  "lbiUshF0U71P8FQdoE7bdiAP7W2lMm3Slycnsi71cuueG9n73bgUfJXaWoJAj4dvvKMZANA1NbOIEb52db9g",
+  "TBmNMaZOigtubcIUm1DXQulps9r089EAm4FRVYnGlYNForEkcfRyvFllYLHBuP758sBXIvadwcIGYpbJb6dv",
+  "eHWYkWvMFyVyKivzmhiZI5yz2mth35TwOeMtOG5rQJs9Cpc7V4MOChy4hyyvh8vfsPVot30n1guFTD6WdrJs",
+  "Js8J6ivJ907StqREfgCE9WratP86yr3uTRjjfrMN4H3k7mWFM38mTRZIzryAu0gg7JGEuhoAk5zCb7KUZU3Q",
+  "7Wq2ZWwMTtEBV9zr9qD0ZzlsUXnDAUyQJKCrl75c4EsigGoc8Xb9UkK81723hL7j0hJpFSnKkS3ncE3ui9bK",
+  "ZSACKhkgFokVMmuEWvki5xqFq6GXoB2sWpqwHHQGecmCz2KseMbTJbQ06QZDFPE28UomexA5H7QaiuTzsL8s",
+  "ZBX3cadycdCpcJjdKrDjqhjQrJguYp7s06ekMA2XzIXDasH4VKBQgKJZ4seUbkYNvTUMdCg0VA0eIjLj5XAe",
+  "L91KQec85QoxJpo7iOe54poTnKlvsL8EnKlddTygz0684rUDhZzFCub6wWpH10cU0iwubAnHzbG8Xricdnpg",
+  "g8WGomXuhqOCouNOVnSRL66WCfDEP0heU8vhagJaa2SbdEyLlET6M2aZzUky5XoqQkC1BwI9qZP6MhZE05gV",
+  "0HuIdK2mBH6IwGuy7LnI3YJvD3asVKd83XHgKxyRJgfkZIStfGSF0ZPfbpQQuXlDx35FYnDd3yHWjLTi3QRk",
+  "sMEWiApRek9UUQF7RYSVEzqmFWIjyFowLyPOoLihW4nUZ0XUJyWLYDl1hk8ietVKN8o4RWxPUWAt7cULSnkD",
+  "XX73i67BoQHNZjRSyx5FkX0r1PhmyigqwKzfkNDI1DQZtSh1hc05qjJvmaStf7ECCEGJnaRW9MnMe6rjvV39",
+  "c3ceIuDSnYRtzH9Yn3HligW9I4qVrGmQZotlqnzrrzoGRrdwtZqZ6qTK5g5OGNrlK1XN9UrUjFXWWUoMCmlc",
+  "Dv5qzwh3sGGcJkGhT656YKxD2qRMJgSVQZbwnajvZVW7v12PfyVAJE6sXwFwsCnDxm1C1dPOQ1cuRCC9O14S",
+  "CKW9ZEaNm4sweBUQsTdSPAzrEX1UnH7qSecH603HV7B83a4tCIZxAmdF2ox8VsqzkImP6fv70KJw91ng5c9R",
+  "tvoZGYMCkJnW0f5GhcEnIholY6bbkFjeJa47OGj20OiK8Xda8n0R4QmGzmRcKVUecepQRViQ1ZqZTait6esh",
+]
+
+// What the master has in place of the original, from (8, 8).
+const retouching: List<Text> = [
+  "1UxyE4jbrDDQx5RJ38ZVuNCbXzHfBH",
+  "8nqLSvw1OQWc4tZzG2LtRGWU7Lb9bZ",
+  "9aPXgctFiGuEjYU0jkD0dizkquIPqV",
+  "nww38yKkbVdxu4XqUmSmFzCEdVQxOr",
+  "xIjOqLZHflMxXTVcxSREnEr7O7hsGe",
+  "RDc7cWZ9YE9dhQ1SK2Jpl3xvmzbySz",
+  "gJfMYe0fgcCQjLvODs7vDGTxmWk3D5",
+  "slp5jC0yZwhPRCdeTeZNgQHqSuWoTd",
+]
+
+test "a reorder, into a folder with a stale copy and a logo" with scenarios {
+  var rows = reorder_rows[1..25].map(row => copy row[3..81])
+  for at, patch in retouching {
+    rows[8 + at] = "{rows[8 + at][..24]}{patch}{rows[8 + at][54..]}"
+  }
+
+  head = "P6\n# head and shoulders\n20 20\n255\n" + rows[2..22].map(row => row[9..69]).join("")
+  logo = "P6 1 2 255\nschool"
+  scenarios.run(main, autostart: false, () => {
+    write_file("o.ppm", "P6 28 26 255\n" + reorder_rows.join(""))
+    write_file("done/master.ppm", "P6 26 24 255\n" + rows.join(""))
+    write_file("done/head.ppm", head)
+    write_file("done/Wallet 2.ppm", "P6 22 24 255\n" + rows.map(row => row[6..72]).join(""))
+    write_file("lab/head.ppm", "P6 2 1 255\nstale!")
+    write_file("lab/logo.ppm", logo)
+    versions = "done/master.ppm done/head.ppm 'done/Wallet 2.ppm'"
+    expect run_command("archive o.ppm {versions} -o sitting.rpa") == CommandResult {}
+
+    expect run_command("restore done/master.ppm sitting.rpa -o lab")
+      == stopped(1, "done/master.ppm: wrong checksum: this isn't the original of sitting.rpa")
+    expect run_command("restore o.ppm sitting.rpa -o nowhere")
+      == stopped(3, "nowhere: no such file or folder")
+    unfinished = run_command("restore o.ppm sitting.rpa")
+    expect unfinished.exit_code == 2 and unfinished.stdout == ""
+    expect run_command("restore o.ppm sitting.rpa -o lab/") == CommandResult {}
+
+    restored = "lab/master.ppm lab/head.ppm 'lab/Wallet 2.ppm' lab/logo.ppm"
+    expect run_command("archive o.ppm {restored} -o lab.rpa") == CommandResult {}
+    for (name, file) in [("head.ppm", head[..]), ("logo.ppm", logo)] {
+      expect run_command("extract o.ppm lab.rpa {name} -o back") == CommandResult {}
+      expect read_file("back") == file
+    }
+  })
+}
