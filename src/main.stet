@@ -285,9 +285,34 @@ fn restore(original: cli.File, kept: cli.File, options: Restore) fails Stop {
     }
   }
 
+  var saved = List<(Path, io.Stat)>()
   for version in versions {
-    save(output_for(version, folder, [original, kept]), version.file)
+    path = output_for(version, folder, [original, kept])
+    keep_off_saved(path, saved)
+    save(path, version.file)
+    saved.push((path, stat(path) else fail cannot_write(io.error(path, :missing))))
   }
+
+  // A later save can still undo an earlier one, as when it takes that for its own temporary file.
+  for version in versions { read_back(output_for(version, folder, []), version.file) }
+}
+
+// Stops if the path leads to a version that's just been saved, as `a` can to `A` on a Mac or a
+// card.
+fn keep_off_saved(path: Path, saved: [(Path, io.Stat)]) fails Stop {
+  there = stat(path) else return
+  for (earlier, as_saved) in saved {
+    // It looks again, since another run may have replaced that file and freed its identity.
+    if as_saved.is_same_file(there) and stat(earlier) == there {
+      message = "{path.display()}: this disk takes its name for another version's"
+      fail Stop { exit_code: output_lost, message }
+    }
+  }
+}
+
+fn read_back(path: Path, expected: [u8]) fails Stop {
+  found = io.read(path) catch e { fail cannot_write(e) }
+  if found != expected { fail cannot_write(io.error(path, :changed)) }
 }
 
 // Returns where the version is to be saved, or stops if that would replace one of the inputs.

@@ -295,6 +295,27 @@ test "restore saves nothing if a version is named like an input in its folder" w
   })
 }
 
+test "restore stops at a name that the disk takes for an earlier one" with scenarios {
+  (first, second) = each(("A", "a"), ("e\u{308}", "ë"))
+  with_versions([first, "b", second], () => {
+    main_host().edit_disk(disk => { disk.ignores_case = true })
+    for _ in 0..2 {
+      expect run_command("restore original kept -o lab")
+        == stopped(3, "lab/{second}: this disk takes its name for another version's")
+      expect has_versions("lab", [first])
+    }
+  })
+}
+
+// A save removes the temporary file that a killed one left, which it knows by its name.
+test "restore fails if a later save takes a version away" with scenarios {
+  temporary = ".a.ppm.a2a62fb56bb947e1.saving~"
+  with_versions([temporary, "a.ppm"], () => {
+    expect run_command("restore original kept -o lab")
+      == stopped(3, "lab/{temporary}: no such file or folder")
+  })
+}
+
 // Its own checksum is good. Its first version is sound, and its second has this name and base.
 fn write_forgery(name: Str, base: Size?) {
   packed = read_file_bytes("diff") else panic("the sitting has a difference")
