@@ -1,6 +1,6 @@
 #!/bin/sh
-# Times archives of six and twenty versions of 24 megapixels, against packing them one by one. Run
-# it from the project's top, on a quiet machine.
+# Times archives of six and twenty versions of 24 megapixels, against packing them one by one, and
+# restoring against verifying and copying. Run it from the project's top, on a quiet machine.
 set -eu
 
 work=$(mktemp -d)
@@ -28,6 +28,20 @@ check() {
   for version; do
     ./retouch extract original.ppm all.rpa "${version#*/}" -o /dev/stdout | cmp - "$version"
   done
+
+  mkdir copies lab
+  sync
+  start=$(now)
+  ./retouch verify original.ppm all.rpa > report
+  cp "$@" copies
+  sync copies/*
+  middle=$(now)
+  ./retouch restore original.ppm all.rpa -o lab
+  copying=$((middle - start)) restoring=$(($(now) - middle))
+  echo "restored in $restoring ms, and $copying ms to verify and copy them"
+  test "$restoring" -le $((3 * copying / 2))
+  diff -r copies lab
+  rm -r copies lab
 }
 
 check 13500000 proof.ppm products/*

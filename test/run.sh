@@ -48,3 +48,21 @@ cp finished.ppm "./$odd"
 "$PROGRAM" archive original.ppm "./$odd" -o odd.rpa
 test "$("$PROGRAM" verify original.ppm odd.rpa)" = "$odd: ok"
 "$PROGRAM" extract original.ppm odd.rpa -o /dev/stdout -- "$odd" | cmp - finished.ppm
+mkdir lab
+"$PROGRAM" restore original.ppm odd.rpa -o lab
+cmp "lab/$odd" finished.ppm
+
+# Restoring never writes through a link, so the file at its other end is left alone.
+echo school > lab/logo
+for target in logo ../original.ppm; do
+  ln -s "$target" lab/finished.ppm
+  refuses 3 'lab/finished.ppm: access is denied' restore original.ppm sitting.rpa -o lab
+  rm lab/finished.ppm
+done
+ln original.ppm lab/finished.ppm
+refuses 2 'one of the inputs' restore original.ppm sitting.rpa -o lab
+ln -f lab/logo lab/finished.ppm
+ln -s lab shortcut
+"$PROGRAM" restore original.ppm sitting.rpa -o shortcut
+cmp lab/finished.ppm finished.ppm
+test "$(cat lab/logo)" = school

@@ -15,6 +15,9 @@ test "$("$PROGRAM" verify original.ppm six.rpa | grep -c ': ok$')" -eq 6
 for version in products/*; do
   "$PROGRAM" extract original.ppm six.rpa "${version#*/}" -o /dev/stdout | cmp - "$version"
 done
+mkdir lab
+"$PROGRAM" restore original.ppm six.rpa -o lab
+diff -r products lab
 
 # A master that comes later takes over as the base. The number of cores doesn't change the file.
 cd products
