@@ -99,7 +99,7 @@ pub fn unpack(original_file: [u8], file: [u8]) -> List<Version> fails Refusal {
 
   claim if succeeds {
     entries = catalog.parse(file).catalog.entries
-    result.size == entries.size and every at, version in result {
+    result.size == entries.size > 0 and every at, version in result {
       entries[at].name == version.name and has_checksum_of(entries[at], version.file)
     }
   }

@@ -83,6 +83,8 @@ pub fn parse(file: [u8]) -> Parsed fails Problem {
 
   claim if succeeds { file.le64(4) == result.catalog.original_checksum }
 
+  claim if succeeds { result.catalog.entries.size > 0 }
+
   // Every byte is counted once.
   claim if succeeds {
     result.framing_size + result.catalog.entries.sum(entry => entry.difference.size) == file.size

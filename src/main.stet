@@ -107,7 +107,7 @@ claim before io.save(path, bytes, _) {
       :restore(original, kept, options) => is_apart(path, [original, kept])
         and any archive.unpack(first, second) returned versions {
           was_read(original, first) and was_read(kept, second) and any version in versions {
-            path_in(options.out.path(), version) == path and bytes == version.file
+            is_named_for(path, options.out, version) and bytes == version.file
           }
         }
       :verify(_, _) | :list(_) => false
@@ -131,6 +131,18 @@ spec fn is_output(path: Path, out: cli.File, inputs: [cli.File]) -> Bool {
 
 spec fn is_apart(path: Path, inputs: [cli.File]) -> Bool {
   every input in inputs { io.is_same_file(path, input.path()) returned false }
+}
+
+spec fn is_named_for(path: Path, folder: cli.File, version: Version) -> Bool {
+  folder.path().inside(system.decode_file_name(version.name)) == path
+}
+
+spec fn were_read_back(folder: cli.File, versions: [Version]) -> Bool {
+  every version in versions {
+    any read_back(path, bytes) returned _ {
+      is_named_for(path, folder, version) and bytes == version.file
+    }
+  }
 }
 
 fn main() -> u8 {
@@ -160,6 +172,16 @@ fn run(command: Command) fails Stop {
       was_read(original, first) and was_read(kept, second)
     }
   }
+
+  // For `restore`, it means that each of those versions was then read back from the folder.
+  claim if succeeds and command is :restore(original, kept, options) {
+    any archive.unpack(first, second) returned versions {
+      was_read(original, first) and was_read(kept, second) and were_read_back(options.out, versions)
+    }
+  }
+
+  // Nothing is saved after that.
+  claim before io.save(_, _, _) { read_back never called }
 
   match command {
     :pack(original, finished, options) => pack(original, finished, options)
@@ -286,7 +308,9 @@ fn restore(original: cli.File, kept: cli.File, options: Restore) fails Stop {
   }
 
   var saved = List<(Path, io.Stat)>()
-  for version in versions {
+  for at, version in versions {
+    invariant at == 0 or io.save returned _
+
     path = output_for(version, folder, [original, kept])
     keep_off_saved(path, saved)
     save(path, version.file)
@@ -294,7 +318,11 @@ fn restore(original: cli.File, kept: cli.File, options: Restore) fails Stop {
   }
 
   // A later save can still undo an earlier one, as when it takes that for its own temporary file.
-  for version in versions { read_back(output_for(version, folder, []), version.file) }
+  for at, version in versions {
+    invariant were_read_back(options.out, versions[..at])
+
+    read_back(output_for(version, folder, []), version.file)
+  }
 }
 
 // Stops if the path leads to a version that's just been saved, as `a` can to `A` on a Mac or a
@@ -311,14 +339,16 @@ fn keep_off_saved(path: Path, saved: [(Path, io.Stat)]) fails Stop {
 }
 
 fn read_back(path: Path, expected: [u8]) fails Stop {
+  claim if succeeds { io.read(path) returned expected }
+
   found = io.read(path) catch e { fail cannot_write(e) }
   if found != expected { fail cannot_write(io.error(path, :changed)) }
 }
 
 // Returns where the version is to be saved, or stops if that would replace one of the inputs.
 fn output_for(version: Version, folder: Path, inputs: [cli.File]) -> Path fails Stop {
-  path = path_in(folder, version) else {
-    name = system.decode_file_name(version.name)
+  name = system.decode_file_name(version.name)
+  path = folder.inside(name) else {  // It's `.` or `..`, which only a forged archive has.
     fail Stop { exit_code: output_lost, message: "{name}: a file can't have this name" }
   }
 
@@ -330,11 +360,6 @@ fn output_for(version: Version, folder: Path, inputs: [cli.File]) -> Path fails 
   }
 
   path
-}
-
-// It's none for `.` and `..`, which only a forged archive has.
-fn path_in(folder: Path, version: Version) -> Path? {
-  folder.inside(system.decode_file_name(version.name))
 }
 
 fn verify(original: cli.File, kept: cli.File) fails Stop {
