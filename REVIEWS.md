@@ -74,3 +74,80 @@ and lengths four times as large, it takes 4,160,775 bytes and not 206.
 5. `restore` stops with 3 at a symbolic link under a version's name, as NOTES.md says. If that link
    leads to an earlier version, the message is wrong: "this disk takes its name for another
    version's". Should the link be replaced, as a stale copy is?
+
+## 2027-01-08, a second review, at 49c2a48
+
+Three more bugs were found, and all of them waste bytes. No wrong pixel, panic or overwritten input
+was found. The code hasn't changed since the review above, so its bugs and questions are still open.
+
+### Tried
+- 26 color adjustments on nine originals, among them JPEG and gray ones, and green, white, black and
+  gray backdrops. Also ten kinds of local retouching, each in six looks on six originals.
+- 336 crops of seven of those originals, with new backdrops, sharpening and vignettes. None was
+  missed. Then 144 with curves, negatives or solarizing, which led to bug 3.
+- 46 archives of 9 to 20 versions, such as every look in every crop, rounds of retouching, captions
+  and several resized masters. None was 1 KB larger than with bases chosen by hand, or took three
+  times as long as packing. One archive made on one to four cores had the same bytes each time.
+- Piping the commands into each other, appended, closed and full outputs, inputs rewritten while
+  they're read, odd spellings of FOLDER, every character that a name may have, and a 4.3 GB picture.
+- Not tried: a disk that ignores case, a user who isn't root, and a real portrait. The only
+  photograph at hand was 150 x 103, and its crops and colors were found.
+
+### Bugs
+The originals and "alone" are as above, and W and H are the original's width and height. Samples are
+clipped and rounded after each step. The right answers to bugs 1 and 2 are the sizes of real files.
+A scratch copy of the program made them with the true tone tables, and the committed program
+unpacked them exactly.
+
+**1. A tone curve costs megabytes if the corners are darkened too.**
+
+Input: turn each of the original's samples v into 255 (v / 255)^0.8. Let r be the length of
+(2x / W - 1, 2y / H - 1), and where r > 0.9, multiply the pixel by 1 - 0.6 (r - 0.9). That leaves
+the sitter's face and nearly two thirds of the picture with only the curve. `pack` it.
+
+| | 1000 x 1500 | 24 megapixels |
+|-|-:|-:|
+| The curve by itself | 277 | 761 |
+| The corners by themselves | 166,938 | 2,411,162 |
+| Right answer for both | 177,499 | 2,525,771 |
+| What it did | 646,357 | 10,124,131 |
+
+Rule 5 says that I pay for the retouching and hardly at all for the colors, but this curve adds
+7.6 MB. Only 17,150 tiles are exact, where 60,393 could be. README.md's remark on vignettes is about
+an edit that covers the whole picture, and this one doesn't. An S-curve takes 8.7 MB, and a contrast
+of 1.2 takes 8.4 MB. If the sitter was shot on a gray backdrop, the smaller size takes 954,433 bytes
+and not 167,242.
+
+**2. Lightening the face can cost 65 times what it should, and untouched tiles pay too.**
+
+Input: add 8 to each sample with 0.3 W <= x < 0.7 W and 0.24 H <= y < 0.6 H, and change nothing else.
+`pack` it.
+
+Right answer: 1,463 bytes, or 8,156 at 24 megapixels. The colors weren't adjusted, 86% of the pixels
+are the original's own, and NOTES.md says that dodging and burning are cheap.
+
+What it did: 46,075 bytes, or 528,695 at 24 megapixels. The map shows bytes spent on the shirt and
+the backdrop, which nobody touched. A soft oval on the face in place of the box takes 1,113,902 bytes
+at 24 megapixels, and not 19,847. Multiplying that oval by 1.1 takes 129,383 at the smaller size, and
+not 60,820.
+
+**3. The crop of a solarized portrait is missed if the sitter was shot on white.**
+
+Input: as the original, take the studio's with everything but the sitter pure white, blended by
+`sitter_cover`. Cut 800 x 1000 at (90, 115), and turn each sample v into 2v if it's under 128, and
+otherwise 2 (255 - v). `pack` it.
+
+Right answer: "cropped at (90, 115)", and a few hundred bytes, by rule 5. Uncropped, it takes 168
+bytes. The limits in NOTES.md don't cover it, since the backdrop isn't new, none of the sitter's
+grain is smoothed away, and the curve itself is learned.
+
+What it did: "cropped at (96, 123)", and 569,878 bytes, which is more than alone. At 24 megapixels,
+with those positions and lengths four times as large, it takes 8,772,891. Four of twelve random crops
+on white were missed, and none on blue or gray.
+
+### For the owner to decide
+1. A picture that sticks out of its original by even one pixel costs as much as alone. README.md
+   warns only of a "wide border". Should a crop be allowed to overhang? At 24 megapixels:
+   - A 3200 x 4000 cut with a one-pixel black line added around it takes 54 KB if it's cut at
+     (360, 1), and 16.8 MB at (360, 0).
+   - The whole sitter on a new plain backdrop takes 250 KB, and 14.2 MB if moved one pixel sideways.
