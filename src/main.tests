@@ -202,6 +202,32 @@ test "an archive's output can't replace any input" with scenarios {
   })
 }
 
+test "archive and add refuse to replace a file that has anything in it" with scenarios {
+  with_archive(() => {
+    write_file("byte", "x")
+    before = all_files()
+    for (command, name) in [
+      ("archive original done/finished -o kept", "kept"),          // in place of `add`
+      ("archive original -o finished done/finished", "finished"),  // with the output left out
+      ("add original kept original -o notes", "notes"),
+      ("add original kept original -o done/../byte", "done/../byte"),
+    ] {
+      expect run_command(command) == stopped(2, "{name}: it already exists")
+      expect all_files() == before
+    }
+  })
+}
+
+test "archive and add fill an empty file" with scenarios {
+  command = each("archive original original finished", "add original kept original")
+  with_archive(() => {
+    write_file("empty", "")
+    expect run_command("{command} -o empty") == CommandResult {}
+    expect run_command("verify original empty").stdout == "finished: ok\noriginal: ok\n"
+    expect run_command("{command} -o done") == stopped(3, "done: it's a folder")
+  })
+}
+
 test "whatever fails, an archive's output is the old file or the whole new one" with scenarios {
   command = each(
     "archive original original -o kept",
