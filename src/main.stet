@@ -115,6 +115,16 @@ claim before io.save(path, bytes, _) {
   }
 }
 
+// `archive` and `add` save only where their latest look found no file with anything in it.
+claim before io.save(path, _, _) {
+  every cli.read<Command>(_, _, _, _, _) returned command {
+    if command is :archive(_, _, _) | :add(_, _, _, _) {
+      last io.stat(path) returned found
+        and if found is some(there) and there.kind == :file { there.size <= 0 }
+    }
+  }
+}
+
 spec fn was_read(input: cli.File, bytes: [u8]) -> Bool {
   any io.read(path, _) returned contents { path == input.path() and contents == bytes }
 }
