@@ -23,6 +23,7 @@
 10. The list accounts for every byte of the archive.
 11. When `restore` exits with 0, every version is in the folder under its own name, byte for byte.
 12. A wrong original or a damaged archive changes nothing in the folder.
+13. `archive` and `add` never replace a file that had anything in it when they began.
 
 ## Other rules
 - The original's checksum covers its whole file, so even a changed header comment makes it wrong.
@@ -37,7 +38,11 @@
   backdrop.
 - A mix can be missed if levels turn nearly all of the picture black.
 - A tone curve that turns back may be learned wrongly near its turn, most of all among stripes.
-- A file that `-o` names is replaced, unless it's an input or the place where the map is printed.
+- `pack`, `unpack`, `map` and `extract` replace a file that `-o` names, unless it's an input or the
+  place where the map is printed.
+- `archive` and `add` look at their output before they read anything, and again just before they
+  save. If two runs save to one new name in the same instant, the later one still wins.
+- They refuse `-o /dev/stdout` too if it leads to a file with anything in it, as after `>> old.rpa`.
 - `-o` refuses a named pipe and `>(command)`. To pipe a picture, use `unpack -o /dev/stdout`.
 - A run that's killed while it saves can leave a hidden temporary file, which the next save removes.
 - `pack` saves before it prints, so if only the map is lost, the difference is still good.

@@ -275,23 +275,31 @@ fn explain(refusal: Refusal, original: cli.File, other: cli.File) -> Stop {
 fn make_archive(original: cli.File, finished: Files, options: Archive) fails Stop {
   keep_apart(options.out, [original])
   keep_apart(options.out, finished)
+  keep_off_existing(options.out)
   (original_file, versions) = (load(original), load_versions(finished))
   made = archive.make(original_file, versions) catch refusal {
     fail explain_archive(refusal, original.text(), options.out.text(), finished)
   }
 
-  save(options.out.path(), made)
+  save_archive(options, made)
 }
 
 fn add(original: cli.File, kept: cli.File, finished: Files, options: Archive) fails Stop {
   keep_apart(options.out, [original, kept])
   keep_apart(options.out, finished)
+  keep_off_existing(options.out)
   (original_file, kept_file, versions) = (load(original), load(kept), load_versions(finished))
   made = archive.add(original_file, kept_file, versions) catch refusal {
     fail explain_archive(refusal, original.text(), kept.text(), finished)
   }
 
-  save(options.out.path(), made)
+  save_archive(options, made)
+}
+
+// Archiving can take minutes, so this looks again, in case another run has taken the name.
+fn save_archive(options: Archive, bytes: [u8]) fails Stop {
+  keep_off_existing(options.out)
+  save(options.out.path(), bytes)
 }
 
 fn extract(original: cli.File, kept: cli.File, name: Str, options: Unpack) fails Stop {
@@ -446,6 +454,13 @@ fn keep_apart(output: cli.File, inputs: [cli.File]) fails Stop {
     if is_same_file(output.path(), input.path()) {
       fail Stop { exit_code: cannot_start, message: "{output.text()}: it's one of the inputs" }
     }
+  }
+}
+
+// Stops if the output leads to a file that has anything in it.
+fn keep_off_existing(output: cli.File) fails Stop {
+  if stat(output.path()) is some(there) and there.kind == :file and there.size > 0 {
+    fail Stop { exit_code: cannot_start, message: "{output.text()}: it already exists" }
   }
 }
 

@@ -99,6 +99,7 @@ test "unpacking while the difference is replaced gives one picture or the other"
 
 fn with_archive(scene: fn()) {
   with_sitting(() => {
+    write_file("empty", "")
     write_file("done/notes", "hello")
     write_file("done/finished", original_file)
     expect run_command("archive original finished -o kept") == CommandResult {}
@@ -221,7 +222,6 @@ test "archive and add refuse to replace a file that has anything in it" with sce
 test "archive and add fill an empty file" with scenarios {
   command = each("archive original original finished", "add original kept original")
   with_archive(() => {
-    write_file("empty", "")
     expect run_command("{command} -o empty") == CommandResult {}
     expect run_command("verify original empty").stdout == "finished: ok\noriginal: ok\n"
     expect run_command("{command} -o done") == stopped(3, "done: it's a folder")
@@ -230,18 +230,19 @@ test "archive and add fill an empty file" with scenarios {
 
 test "whatever fails, an archive's output is the old file or the whole new one" with scenarios {
   command = each(
-    "archive original original -o kept",
-    "add original kept original -o notes",
+    "archive original original -o later",
+    "add original kept original -o empty",
     "extract original kept finished -o notes",
   )
   with_archive(() => check_all_or_nothing(command))
 }
 
-test "extracting while the archive is replaced gives one picture or the other" with scenarios {
+test "extracting while an archive is made finds what was there, or all of it" with scenarios {
+  name = each("kept", "empty", "later")
   with_archive(
     () => check_concurrent(
-      "archive original done/finished -o kept",
-      "extract original kept finished -o out",
+      "archive original done/finished -o {name}",
+      "extract original {name} finished -o out",
     )
   )
 }

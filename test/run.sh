@@ -37,6 +37,25 @@ refuses 2 'the map is printed there' pack original.ppm finished.ppm -o /dev/stdo
 ln sitting.rpa hard.rpa
 refuses 2 'one of the inputs' add original.ppm sitting.rpa link.ppm -o hard.rpa
 
+# An archive replaces nothing, however its output leads there.
+cp sitting.rpa before.rpa
+ln -s sitting.rpa soft.rpa
+for name in sitting.rpa hard.rpa soft.rpa /dev/stdout; do
+  refuses 2 "$name: it already exists" archive original.ppm link.ppm -o "$name" >> sitting.rpa
+done
+cmp sitting.rpa before.rpa
+"$PROGRAM" archive original.ppm finished.ppm -o /dev/null
+"$PROGRAM" archive original.ppm finished.ppm -o /dev/stdout | cmp - sitting.rpa
+"$PROGRAM" archive original.ppm finished.ppm -o /dev/stdout > redirected.rpa
+cmp redirected.rpa sitting.rpa
+
+# Nor does it replace a file that appears while it works, here while it waits for a version.
+mkfifo slow.ppm
+timeout 60 sh -c '{ echo mine > late.rpa; cat finished.ppm; } > slow.ppm' &
+refuses 2 'late.rpa: it already exists' archive original.ppm slow.ppm -o late.rpa
+wait
+test "$(cat late.rpa)" = mine
+
 latin1=$(printf 'Zo\353.ppm')
 cp finished.ppm "$latin1"
 refuses 1 "isn't UTF-8" archive original.ppm "$latin1" -o never.rpa
