@@ -2,13 +2,13 @@
 # Tries the built program, $PROGRAM, on real files and links. It runs in an empty folder.
 set -eu
 
-# Runs the program, and checks its exit code and what it says on standard error.
+# Runs the program, and checks its exit code and the last line on its standard error.
 refuses() {
   expected_code=$1 message=$2
   shift 2
   code=0
   "$PROGRAM" "$@" 2> err || code=$?
-  if [ "$code" != "$expected_code" ] || ! grep -qF -- "$message" err; then
+  if [ "$code" != "$expected_code" ] || ! tail -n 1 err | grep -qF -- "$message"; then
     echo "$*: expected $expected_code and '$message', but got $code: $(cat err)"
     exit 1
   fi
@@ -85,3 +85,19 @@ ln -s lab shortcut
 "$PROGRAM" restore original.ppm sitting.rpa -o shortcut
 cmp lab/finished.ppm finished.ppm
 test "$(cat lab/logo)" = school
+
+# A refusal that's due to a link says so.
+cp original.ppm A.ppm
+cp finished.ppm z.ppm
+mkdir disk order
+cp original.ppm disk/o.ppm
+"$PROGRAM" archive disk/o.ppm A.ppm z.ppm -o disk/s.rpa
+cd order
+ln -s A.ppm z.ppm
+refuses 3 "z.ppm: it's a symbolic link" restore ../disk/o.ppm ../disk/s.rpa -o .
+cmp A.ppm ../A.ppm
+rm A.ppm z.ppm
+
+ln -s ../disk nas
+refuses 2 'give its real path' restore nas/o.ppm nas/s.rpa -o .
+test ! -e A.ppm
