@@ -75,7 +75,7 @@ cmp "lab/$odd" finished.ppm
 echo school > lab/logo
 for target in logo ../original.ppm; do
   ln -s "$target" lab/finished.ppm
-  refuses 3 'lab/finished.ppm: access is denied' restore original.ppm sitting.rpa -o lab
+  refuses 3 "lab/finished.ppm: it's a symbolic link" restore original.ppm sitting.rpa -o lab
   rm lab/finished.ppm
 done
 ln original.ppm lab/finished.ppm
@@ -101,3 +101,26 @@ rm A.ppm z.ppm
 ln -s ../disk nas
 refuses 2 'give its real path' restore nas/o.ppm nas/s.rpa -o .
 test ! -e A.ppm
+
+# That goes for a link under any version's name, wherever it leads.
+echo school > logo
+for name in A.ppm z.ppm; do
+  for target in A.ppm z.ppm logo "$PWD/logo" missing . .. ../z.ppm nas/o.ppm /dev/null; do
+    ln -s "$target" "$name"
+    refuses 3 "$name: it's a symbolic link" restore ../disk/o.ppm ../disk/s.rpa -o .
+    test "$(readlink "$name")" = "$target"
+    rm -f A.ppm z.ppm
+  done
+done
+
+# It goes for a link anywhere on the way to either input too, and the advice works.
+mkdir inner
+ln -s ../../disk inner/nas
+ln -s ../disk/o.ppm ../disk/s.rpa .
+for way in nas inner/nas "$PWD/nas" ../order/nas .; do
+  advice='access is denied. If you named it through a symbolic link, give its real path'
+  refuses 2 "$way/o.ppm: $advice" restore "$way/o.ppm" ../disk/s.rpa -o .
+  refuses 2 "$way/s.rpa: $advice" restore ../disk/o.ppm "$way/s.rpa" -o .
+  "$PROGRAM" restore "$(realpath "$way/o.ppm")" "$(realpath "$way/s.rpa")" -o .
+done
+refuses 2 'lost.ppm: no such file or folder' restore lost.ppm ../disk/s.rpa -o .
