@@ -65,4 +65,5 @@
 - `restore` can't write a version whose name is held by a folder, a pipe, a symbolic link or a file
   that you may not write. It never follows such a link, which would change another file.
 - An input can't be read through a symbolic link that's inside FOLDER and leads out of it. `restore`
-  then exits with 2, so give it the real path.
+  then exits with 2, and its last line asks for the real path. Stet prints a line of its own before
+  that, about package.stet, which you can ignore.

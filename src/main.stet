@@ -1,5 +1,6 @@
 // The command line. This is the only module that reads or writes files.
 import cli
+import file_details
 import io
 import system
 import ./archive { Version }
@@ -313,6 +314,7 @@ fn extract(original: cli.File, kept: cli.File, name: Str, options: Unpack) fails
 }
 
 fn restore(original: cli.File, kept: cli.File, options: Restore) fails Stop {
+  for input in [original, kept] { keep_in_reach(input) }
   versions = rebuild_all(original, kept)
   folder = options.out.path()
   found = stat(folder) else fail cannot_write(io.error(folder, :missing))
@@ -329,6 +331,7 @@ fn restore(original: cli.File, kept: cli.File, options: Restore) fails Stop {
   for at, version in versions {
     invariant at == 0 or io.save returned _
 
+    keep_off_link(output_for(version, folder, []))
     path = output_for(version, folder, [original, kept])
     keep_off_saved(path, saved)
     save(path, version.file)
@@ -340,6 +343,27 @@ fn restore(original: cli.File, kept: cli.File, options: Restore) fails Stop {
     invariant were_read_back(options.out, versions[..at])
 
     read_back(output_for(version, folder, []), version.file)
+  }
+}
+
+// The limits in package.stet let no link lead out of the folder that's being restored to. They deny
+// even a look at such an input, as a folder that you may not enter does.
+fn keep_in_reach(input: cli.File) fails Stop {
+  _ = io.stat(input.path()) catch e {
+    var message = e.unquoted()
+    if e.reason is :denied {
+      message += ". If you named it through a symbolic link, give its real path"
+    }
+
+    fail Stop { exit_code: cannot_start, message }
+  }
+}
+
+// Stops at a symbolic link, since saving through it would change another file.
+fn keep_off_link(path: Path) fails Stop {
+  there = file_details.metadata(path, follow: false) catch e { fail cannot_write(e) }
+  if there?.kind == :link {
+    fail Stop { exit_code: output_lost, message: "{path.display()}: it's a symbolic link" }
   }
 }
 
