@@ -1,0 +1,50 @@
+// Checks the owner's limits for everyday edits of the studio's original, at its usual size and at
+// 24 megapixels.
+import /src/difference
+import /src/studio/handwork { Curve, cut, shaded, with_curve }
+import /src/studio/sitting { Order }
+
+// Lengths are `scale` times those for 1000 x 1500, and the limits grow with the area.
+data Checks { scale: Int, original: List<u8>, faults: List<Text> = [] }
+
+fn Checks.order(self, x: Int, y: Int, width: Int, height: Int) -> Order {
+  Order { x: @scale * x, y: @scale * y, width: @scale * width, height: @scale * height }
+}
+
+fn Checks.under(edit self, limit: Int, name: Str, finished: [u8]) {
+  size = difference.pack(@original, finished).file.size
+  if size >= @scale * @scale * limit { @faults.push("{name} takes {size} bytes") }
+}
+
+fn Checks.corners(edit self) {
+  for curve in Curve.all {
+    curved = with_curve(@original, curve)
+    close = cut(curved, @order(90, 115, 800, 1000))
+    @under(200_000, "{curve} with dark corners", shaded(curved, :dark_corners))
+    @under(110_000, "a cut of {curve} with dark corners", shaded(close, :dark_corners))
+  }
+}
+
+fn Checks.face(edit self) {
+  @under(3000, "a light box", shaded(@original, :light_box))
+  @under(3000, "a dark box", shaded(@original, :dark_box))
+  @under(3000, "gamma with a light box", shaded(with_curve(@original, :gamma), :light_box))
+
+  // Its soft rim has eight steps to pay for.
+  @under(5000, "a light oval", shaded(@original, :light_oval))
+}
+
+fn main() -> u8 {
+  var exit_code: u8 = 0
+  for scale in [1, 4] {
+    var checks = Checks { scale, original: sitting.photograph(1000 * scale, 1500 * scale) }
+    checks.corners()
+    checks.face()
+    for fault in checks.faults {
+      Console.print("at scale {scale}, {fault}")
+      exit_code = 1
+    }
+  }
+
+  exit_code
+}
