@@ -32,6 +32,7 @@
 - A tile's measured cost is the sum of log2(2n + 1) over its errors, where n is an error's size. It's
   an estimate, and the map shows what was really spent. In a tie, the tile uses the original.
 - The original's prediction also follows the errors just before it, so dodging and burning are cheap.
+  With tone curves, they cost about what the two do apart, and the untouched tiles don't pay.
 - A picture that's wider or taller than its original has no crop, and every tile uses its neighbors.
 - The crop can be missed if a picture is under 20 pixels across, or if little of the original's grain
   is left, as after a blur, heavy JPEG compression, or posterizing or clipping along with a new

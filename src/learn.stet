@@ -3,8 +3,9 @@
 import parallel
 import ./colors { Adjustment, Painter }
 import ./fit { Aim, Fit, Stiffness }
-import ./pairs { Pair, brightness }
+import ./pairs { Pair, brightness, patch_size }
 import ./recipes { Recipe, Shape }
+import ./tables
 
 // `pixel_count` is the size of the picture that the pairs stand for.
 pub fn adjustment(pairs: [Pair], pixel_count: Size) -> Adjustment {
@@ -40,15 +41,15 @@ fn trend(pairs: [Pair], measure: fn([u8; 3]) -> Int) -> F64 {
 }
 
 fn positive_adjustment(pairs: [Pair], pixel_count: Size) -> Adjustment {
-  unmixed = cheaper(
-    Candidate.of(Adjustment.unchanged(), pairs, pixel_count),
-    Candidate.of(tone_tables(pairs), pairs, pixel_count),
-  )
+  unmixed = best_unmixed(pairs, pixel_count)
   if unmixed.bytes < worth_a_mix { return unmixed.adjustment }
 
   // Each round has fewer fits and more pairs.
   (few, more) = (spread(pairs, 4000), spread(pairs, 20_000))
   rough = best_rough_fits(few, more)
+
+  // A rough fit doesn't round well yet, so within a patch, tables can beat a mix that's really
+  // there. They can't across pairs that are spread out.
   (_, promise) = cheapest(rough, more, pixel_count)
   if estimated_bytes(unmixed.adjustment, more, pixel_count) <= promise.bytes {
     return unmixed.adjustment
@@ -66,6 +67,12 @@ fn positive_adjustment(pairs: [Pair], pixel_count: Size) -> Adjustment {
   }
 
   found.adjustment
+}
+
+fn best_unmixed(pairs: [Pair], pixel_count: Size) -> Candidate {
+  rivals = [Adjustment.unchanged(), tables.from_medians(pairs), tables.from_rises(pairs)]
+  candidates = parallel.map(rivals, rival => Candidate.of(rival, pairs, pixel_count))
+  candidates.min_by(candidate => candidate.bytes) else panic("there are three")
 }
 
 fn spread(pairs: [Pair], max_count: Size) -> List<Pair> {
@@ -190,17 +197,33 @@ fn exact_fit(take close: Fit, pairs: [Pair]) -> Fit {
 // The smaller the margin, the fewer pairs there are to pull on a curve.
 fn stiffness_at(margin: F64) -> Stiffness { Stiffness { ..supple, curves: 1e-4 * margin } }
 
-// Adds the adjustment's own size to the entropy of its misses over the whole picture.
+// An area that's evenly missed costs a little where the coder starts afresh. This is for one
+// channel of one patch.
+const bits_per_drift = 0.06
+
+// Adds the adjustment's own size to the entropy of its errors over the whole picture. The coder
+// follows a drift in the misses, so an error is how far a miss is from the mean of its patch.
 fn estimated_bytes(candidate: Adjustment, pairs: [Pair], pixel_count: Size) -> F64 {
   painter = Painter.new(candidate)
-  var counts = [0; 256], painted = [u8(0); 3]
-  for pair in pairs {
-    painter.paint(pair.original, edit painted)
-    for channel in 0..3 { counts[Int(pair.finished[channel] -% painted[channel])] += 1 }
+  var counts = [0; 256], drifts = 0, painted = [u8(0); 3]
+  for patch in pairs.chunks(patch_size) {
+    var misses = [[0; patch_size]; 3]
+    for at, pair in patch {
+      painter.paint(pair.original, edit painted)
+      for channel in 0..3 {
+        misses[channel][at] = i8.wrap(pair.finished[channel] -% painted[channel])
+      }
+    }
+
+    for own in misses {
+      drift = (own.sum() + patch_size / 2).floor_div(patch_size)
+      drifts += Int(drift != 0)
+      for miss in own[..patch.size] { counts[Int(u8.wrap(miss - drift))] += 1 }
+    }
   }
 
-  // A miss that isn't zero also costs a tile its exactness, even if every miss is the same.
-  var bits = F64(3 * pairs.size - counts[0])
+  // An error that isn't zero also costs a tile its exactness.
+  var bits = F64(3 * pairs.size - counts[0]) + bits_per_drift * F64(drifts)
   for count in counts {
     if count > 0 {
       bits += F64(count) * (F64(3 * pairs.size) / F64(count)).log2()
@@ -208,45 +231,4 @@ fn estimated_bytes(candidate: Adjustment, pairs: [Pair], pixel_count: Size) -> F
   }
 
   F64(candidate.encode().size) + bits / 8.0 * F64(pixel_count) / F64(pairs.size)
-}
-
-// Fits a table for each channel, and no mix. Each entry is the median of what that sample became,
-// which is exact for curves, levels and white balance, and ignores retouching.
-fn tone_tables(pairs: [Pair]) -> Adjustment {
-  var learned = Adjustment.unchanged()
-  learned.tones.parallel_each((channel, edit tones) => {
-    var counts = List.filled(256 * 256, u32(0))
-    for pair in pairs {
-      counts[256 * Int(pair.original[channel]) + Int(pair.finished[channel])] += 1
-    }
-
-    medians = counts.chunks(256).map(outcomes => median(outcomes))
-    for sample in 0..256 {
-      tones[sample] = colors.tone_of(seen_or_between(medians, sample))
-    }
-  })
-
-  learned
-}
-
-// Returns the median of a histogram, or none if it's empty.
-fn median(counts: [u32]) -> Int? {
-  total = counts.sum(count => Int(count))
-  var passed = 0
-  for value, count in counts {
-    passed += count
-    if 2 * passed > total { return value }
-  }
-
-  none
-}
-
-// Fills a gap in a table with a straight line. The table's ends are taken to be black and white.
-fn seen_or_between(entries: [Int?], sample: Int) -> Int {
-  if entries[sample] is some(seen) { return seen }
-
-  low = entries[..sample].find_last_where(entry => entry is not none) else 0
-  high = sample + (entries[sample..].find_where(entry => entry is not none) else (255 - sample))
-  (from, to) = (entries[low] else 0, entries[high] else 255)
-  from + (2 * (to - from) * (sample - low) + high - low).floor_div(2 * (high - low))
 }

@@ -11,6 +11,7 @@ pub data Pair { original: [u8; 3], finished: [u8; 3] }
 
 // A patch is a square of this many pixels.
 const side = 4
+pub const patch_size = side * side
 
 // A large picture's patches are spaced out, so that there are about this many.
 const wanted_patches = 1 << 14
@@ -18,6 +19,7 @@ const wanted_patches = 1 << 14
 // The colors can't be learned well from fewer than this.
 const enough_pairs = 1000
 
+// Returns whole patches, each row by row, and then a few loose pairs.
 pub fn collect(original: Picture, crop: Crop, finished: Picture) -> List<Pair> {
   spacing = max((finished.width * finished.height / wanted_patches).isqrt(), side)
   (across, down) = (finished.width - side + spacing, finished.height - side + spacing)
@@ -83,10 +85,10 @@ fn shares_grain(original: Picture, crop: Crop, finished: Picture, x: Int, y: Int
   votes.lead.abs() > 2 * votes.count / 5 + 1
 }
 
-type Patch = [Pair; side * side]
+type Patch = [Pair; patch_size]
 
 fn patch_at(original: Picture, crop: Crop, finished: Picture, x: Int, y: Int) -> Patch {
-  var patch = [Pair { original: [0; 3], finished: [0; 3] }; side * side]
+  var patch = [Pair { original: [0; 3], finished: [0; 3] }; patch_size]
   for row in 0..side {
     before = original.span(crop.x + x, crop.y + y + row, side)
     after = finished.span(x, y + row, side)

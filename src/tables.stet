@@ -1,0 +1,131 @@
+// Learns a tone table for each channel, with no mix. That's exact for curves, levels and white
+// balance.
+import ./colors { Adjustment }
+import ./pairs { Pair, patch_size }
+
+// What each of the original's samples becomes, if the pairs show it.
+type Entries = List<Int?>
+
+fn for_each_channel(entries_for: pure fn(Int) -> Entries) -> Adjustment {
+  var learned = Adjustment.unchanged()
+  learned.tones.parallel_each((channel, edit tones) => {
+    entries = entries_for(channel)
+    for sample in 0..256 {
+      tones[sample] = colors.tone_of(seen_or_between(entries, sample))
+    }
+  })
+
+  learned
+}
+
+// Each entry is the median of what that sample became. This ignores retouching, unless most of the
+// pixels with that sample were retouched.
+pub fn from_medians(pairs: [Pair]) -> Adjustment {
+  for_each_channel(channel => {
+    var counts = List.filled(256 * 256, u32(0))
+    for pair in pairs {
+      counts[256 * Int(pair.original[channel]) + Int(pair.finished[channel])] += 1
+    }
+
+    counts.chunks(256).map(outcomes => median(outcomes))
+  })
+}
+
+// Dodging a face or burning the corners can move every pixel that has some sample. But it moves
+// their neighbors too, so this goes by how much the finished samples rise within each patch.
+pub fn from_rises(pairs: [Pair]) -> Adjustment {
+  for_each_channel(channel => {
+    entries = chained(rises_to_each_sample(pairs, channel))
+    lift =
+      commonest(pairs.map(pair => pair.finished[channel] -% entries[Int(pair.original[channel])]))
+    var seen = List<Int?>.filled(256, none)
+    for pair in pairs {
+      sample = Int(pair.original[channel])
+      seen[sample] = Int(entries[sample] +% lift)
+    }
+
+    seen
+  })
+}
+
+// A step between neighboring pixels, which have the samples `from` and `to` in the original. The
+// finished sample goes up by `amount`, which wraps as the coder's errors do.
+data Rise { from: u8, to: u8, amount: u8 }
+
+fn rises_to_each_sample(pairs: [Pair], channel: Int) -> List<List<Rise>> {
+  var rises = List.filled(256, List<Rise>())
+  for patch in pairs.chunks(patch_size) {
+    for at in 1..patch.size {
+      (first, second) = (patch[at - 1].original[channel], patch[at].original[channel])
+      if first == second { continue }
+
+      amount = patch[at].finished[channel] -% patch[at - 1].finished[channel]
+      rises[Int(second)].push(Rise { from: first, to: second, amount })
+      rises[Int(first)].push(Rise { from: second, to: first, amount: 0 -% amount })
+    }
+  }
+
+  rises
+}
+
+// Returns a table that has these rises, at any height.
+fn chained(rises: [List<Rise>]) -> [u8; 256] {
+  // Each entry hangs on those below it.
+  var entries = [u8(0); 256]
+  for sample in 1..256 {
+    entries[sample] = entries[sample - 1] +% 1
+    shift(edit entries, sample, sample, rises[sample].filter(rise => rise.from < sample))
+  }
+
+  // A rare sample can throw off all that are above it, so the rises that jump over it have a say.
+  var crossing = List<Rise>()
+  for sample in reverse 1..256 {
+    crossing.extend(rises[sample])
+    crossing.retain(rise => rise.from < sample)
+    shift(edit entries, sample, 255, crossing)
+  }
+
+  // Those can outvote its own rises, so last, each entry goes by just its own.
+  for sample in reverse 0..256 { shift(edit entries, sample, sample, rises[sample]) }
+  entries
+}
+
+// Moves the entries from `first` to `last` to suit the most of these rises, which end among them.
+fn shift(edit entries: [u8; 256], first: Int, last: Int, rises: [Rise]) {
+  miss =
+    commonest(rises.map(rise => entries[Int(rise.from)] +% rise.amount -% entries[Int(rise.to)]))
+  for edit entry in entries[first..=last] { entry = entry +% miss }
+}
+
+// Zero wins a tie.
+fn commonest(values: [u8]) -> u8 {
+  var counts = [0; 256], best = 0
+  for value in values { counts[Int(value)] += 1 }
+  for value, count in counts {
+    if count > counts[best] { best = value }
+  }
+
+  u8(best)
+}
+
+// Returns the median of a histogram, or none if it's empty.
+fn median(counts: [u32]) -> Int? {
+  total = counts.sum(count => Int(count))
+  var passed = 0
+  for value, count in counts {
+    passed += count
+    if 2 * passed > total { return value }
+  }
+
+  none
+}
+
+// Fills a gap in a table with a straight line. The table's ends are taken to be black and white.
+fn seen_or_between(entries: [Int?], sample: Int) -> Int {
+  if entries[sample] is some(seen) { return seen }
+
+  low = entries[..sample].find_last_where(entry => entry is not none) else 0
+  high = sample + (entries[sample..].find_where(entry => entry is not none) else (255 - sample))
+  (from, to) = (entries[low] else 0, entries[high] else 255)
+  from + (2 * (to - from) * (sample - low) + high - low).floor_div(2 * (high - low))
+}
