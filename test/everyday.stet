@@ -1,7 +1,9 @@
 // Checks the owner's limits for everyday edits of the studio's original, at its usual size and at
 // 24 megapixels.
+import /src/archive { Version }
+import /src/catalog
 import /src/difference
-import /src/studio/handwork { Curve, cut, shaded, with_curve }
+import /src/studio/handwork { Curve, cut, moved, shaded, sharpened, with_curve }
 import /src/studio/sitting { Order }
 
 // Lengths are `scale` times those for 1000 x 1500, and the limits grow with the area.
@@ -34,12 +36,26 @@ fn Checks.face(edit self) {
   @under(5000, "a light oval", shaded(@original, :light_oval))
 }
 
+fn Checks.moved_head(edit self) {
+  master = sharpened(moved(@original, @order(200, 200, 600, 700), 12 * @scale, 0))
+  head = cut(master, @order(250, 250, 500, 600))
+  kept = archive.make(@original, [
+    Version { name: "head".bytes, file: head },
+    Version { name: "master".bytes, file: master },
+  ])
+  stored = catalog.parse(kept).catalog.entries[0].difference
+  if stored != difference.pack(master, head).file {
+    @faults.push("the cut of a moved head takes {stored.size} bytes")
+  }
+}
+
 fn main() -> u8 {
   var exit_code: u8 = 0
   for scale in [1, 4] {
     var checks = Checks { scale, original: sitting.photograph(1000 * scale, 1500 * scale) }
     checks.corners()
     checks.face()
+    checks.moved_head()
     for fault in checks.faults {
       Console.print("at scale {scale}, {fault}")
       exit_code = 1

@@ -1,6 +1,7 @@
 // Everyday edits that are made to a picture one after another, with rounding after each. Each takes
 // a PPM file and returns one. They share none of the coder's arithmetic.
 import /src/picture { Picture }
+import ./products
 import ./sitting { Color, Order, blend, draw, per_channel, s_curve }
 
 fn picture_of(file: [u8]) -> Picture {
@@ -18,6 +19,18 @@ fn redraw(file: [u8], change: pure fn(Color, F64, F64) -> Color) -> List<u8> {
 }
 
 pub fn cut(file: [u8], order: Order) -> List<u8> { sitting.finish(picture_of(file), order) }
+
+pub fn sharpened(file: [u8]) -> List<u8> { products.sharpen(picture_of(file)) }
+
+// Gives each pixel of the area the color that's `across` to its right and `down` below it.
+pub fn moved(file: [u8], area: Order, across: Int, down: Int) -> List<u8> {
+  before = picture_of(file)
+  draw(before.width, before.height, 0, (x, y, edit _rng) => {
+    is_inside = area.x <= x < area.x + area.width and area.y <= y < area.y + area.height
+    pixel = if is_inside { before.span(x + across, y + down, 1) } else { before.span(x, y, 1) }
+    [F64(pixel[0]), F64(pixel[1]), F64(pixel[2])]
+  })
+}
 
 pub type Curve = gamma | s_shaped | contrast
 
