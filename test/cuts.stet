@@ -1,0 +1,54 @@
+// Moves parts of many scenes about, and archives each result with some plain cuts of it. No cut
+// should take more than it does against its master, wherever the two seem to lie in the original.
+import parallel
+import random { Rng }
+import /src/bases
+import /src/difference
+import /src/studio/handwork { cut, moved, sharpened }
+import /src/studio/scenes { Lighting, Texture }
+import /src/studio/sitting { Order }
+
+const width = 320
+const height = 400
+
+// Returns a rectangle inside this one, whose sides are at least this percentage of its own.
+fn part_of(whole: Order, percent: Int, edit rng: Rng) -> Order {
+  across = whole.width * rng.between(percent, 95) / 100
+  down = whole.height * rng.between(percent, 95) / 100
+  (x, y) = (rng.below(whole.width - across + 1), rng.below(whole.height - down + 1))
+  Order { x: whole.x + x, y: whole.y + y, width: across, height: down }
+}
+
+fn faults(seed: Int) -> List<Text> {
+  var rng = random.new(u64(seed))
+  original =
+    scenes.scene(u64(seed), width, height, Lighting.all[seed % 4], Texture.all[seed / 4 % 4])
+  whole = Order { x: 0, y: 0, width, height }
+
+  // The area may be most of the master. A long move leaves much of it there twice.
+  area = part_of(whole, 45, edit rng)
+  (x, y) = (rng.below(width - area.width + 1), rng.below(height - area.height + 1))
+  master = sharpened(moved(original, area, x - area.x, y - area.y))
+
+  corner = Order { ..part_of(whole, 30, edit rng), x: 0, y: 0 }
+  orders = [
+    area,
+    part_of(area, 50, edit rng),
+    part_of(whole, 30, edit rng),
+    corner,
+    Order { ..area, x: 0, width },
+  ]
+  orders.filter_map(order => {
+    own = cut(master, order)
+    size = bases.store(original, [own, master])[0].difference.size
+    by_hand = difference.pack(master, own).file.size
+    if size <= by_hand { return none }
+    "seed {seed}: {order.width} x {order.height} takes {size} bytes, and {by_hand} by hand"
+  })
+}
+
+fn main() -> u8 {
+  all_faults = parallel.filled_by(16, seed => faults(seed)).flat_map(found => found)
+  for fault in all_faults { Console.print(fault) }
+  if all_faults.is_empty() { 0 } else { 1 }
+}
