@@ -52,7 +52,8 @@
   new signature in place of "RPD1" or "RPA1", and the old decoder has to stay.
 - A version uses another as its base only if its difference is then smaller. In a tie, it uses the
   original.
-- A base can be missed for a cut of under 1/256 of it that has none of the original's grain.
+- A base can be missed for a cut of under 1/256 of it that has none of the original's grain, or
+  that shows something which the retoucher moved.
 - An archive's bytes depend only on the original and the versions' names and files, so `add` chooses
   every base again.
 - Names are compared byte by byte, so `A.ppm` and `a.ppm` are two names, and so are two spellings of

@@ -54,8 +54,11 @@ fn search(original: Picture, finished: Picture, is_thorough: Bool) -> Crop? {
   if best.is_beyond_chance() { best.crop } else { by_detail[0].crop }
 }
 
-pub fn is_plain_match(original: Picture, crop: Crop, finished: Picture) -> Bool {
-  agreement(original, crop, finished).is_plain()
+// Scores how much of the finished picture has the original's grain at this crop, if it plainly
+// does.
+pub fn plain_score(original: Picture, crop: Crop, finished: Picture) -> Int? {
+  found = agreement(original, crop, finished)
+  if found.is_plain() { found.score } else { none }
 }
 
 // How much of the finished picture has the original's grain, or its reverse, at a crop. `most` is

@@ -10,8 +10,8 @@ test "versions are found in each other, whether or not they're in the original" 
 
   (original, versions) = (picture.parse(scene_files[0]), files.map(file => picture.parse(file)))
   places = find(original, versions.map(version => locate.find_crop(original, version)), versions)
-  expect places[2] == Place { within: none, crop: Crop { x: 25, y: 30 } }
-  expect places[5] == Place { within: 3, crop: Crop { x: 23, y: 27 } }
+  expect places[2] is some(Place { within: none, crop: Crop { x: 25, y: 30 }, .. })
+  expect places[5] is some(Place { within: some(3), crop: Crop { x: 23, y: 27 }, .. })
   expect places[8] is none
   for first in [0, 3, 6] {
     expect crop_between(versions, places, first, first + 1) == Crop { x: 18, y: 7 }
