@@ -2,8 +2,9 @@
 // 24 megapixels.
 import /src/archive { Version }
 import /src/catalog
+import /src/crop { Crop }
 import /src/difference
-import /src/studio/handwork { Curve, cut, moved, shaded, sharpened, with_curve }
+import /src/studio/handwork { Curve, cut, duotone, moved, shaded, sharpened, with_curve }
 import /src/studio/sitting { Order }
 
 // Lengths are `scale` times those for 1000 x 1500, and the limits grow with the area.
@@ -49,6 +50,25 @@ fn Checks.moved_head(edit self) {
   }
 }
 
+fn Checks.school_colors(edit self) {
+  for (name, black, white) in [
+    ("navy to gold", [0.0, 0.0, 128.0], [255.0, 215.0, 0.0]),
+    ("maroon to cyan", [128.0, 0.0, 0.0], [100.0, 255.0, 255.0]),
+    ("blue to red", [0.0, 0.0, 255.0], [255.0, 0.0, 0.0]),
+  ] {
+    toned = duotone(@original, black, white)
+    for order in [@order(0, 0, 1000, 1500), @order(90, 115, 800, 1000)] {
+      finished = cut(toned, order)
+      ledger = difference.pack(@original, finished).ledger
+      alone = difference.encode("P6 1 1 255\nabc", finished).size
+      if ledger.crop != (Crop { x: order.x, y: order.y }) { @faults.push("{name} loses its crop") }
+      if 100 * ledger.file_size >= 4 * alone {
+        @faults.push("{name} takes {ledger.file_size} bytes, and {alone} alone")
+      }
+    }
+  }
+}
+
 fn main() -> u8 {
   var exit_code: u8 = 0
   for scale in [1, 4] {
@@ -56,6 +76,7 @@ fn main() -> u8 {
     checks.corners()
     checks.face()
     checks.moved_head()
+    checks.school_colors()
     for fault in checks.faults {
       Console.print("at scale {scale}, {fault}")
       exit_code = 1

@@ -2,7 +2,7 @@
 // a PPM file and returns one. They share none of the coder's arithmetic.
 import /src/picture { Picture }
 import ./products
-import ./sitting { Color, Order, blend, draw, per_channel, s_curve }
+import ./sitting { Color, Order, blend, draw, per_channel, s_curve, saturate }
 
 fn picture_of(file: [u8]) -> Picture {
   picture.parse(file) catch _ { panic("it's a picture") }
@@ -60,3 +60,8 @@ pub fn shaded(file: [u8], shading: Shading) -> List<u8> {
 }
 
 fn length(across: F64, down: F64) -> F64 { (across * across + down * down).sqrt() }
+
+// Maps each pixel's gray along a straight line, from the color for black to the one for white.
+pub fn duotone(file: [u8], black: Color, white: Color) -> List<u8> {
+  redraw(file, (color, _, _) => blend(black, white, saturate(color, 0.0)[0].round() / 255.0))
+}
