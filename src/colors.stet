@@ -46,6 +46,17 @@ inline fn mixed(weights: [i16; 3], tones: [Int; 3]) -> i16 {
   i16(total.floor_div(mix_unit).clamp(lowest_level, lowest_level + level_count - 1))
 }
 
+// Makes a finished channel fall where it rose, so that each of its samples s becomes 255 - s.
+pub fn Adjustment.invert(edit self, channel: Int) {
+  // Levels round down, so one with a fraction becomes -1 - level, and one with none becomes -level.
+  // The steps can only suit one kind, and a fraction is nearly certain unless the weights are
+  // whole.
+  turn = Int(@mix[channel].all(weight => weight % mix_unit == 0))
+  for edit weight in @mix[channel] { weight = i16(0).saturating_sub(weight) }
+  for edit step in @steps[channel] { step = i16(turn).saturating_sub(step) }
+  @steps[channel].reverse()
+}
+
 // An adjustment that's ready to apply, with the sample of every level worked out.
 pub type Painter { adjustment: Adjustment, samples: Box<[[u8; level_count]; 3]> }
 

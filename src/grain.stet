@@ -29,6 +29,12 @@ pub data Area { left: Size, top: Size, right: Size, bottom: Size }
 // same as `count`.
 pub data Votes { lead: Int, count: Int }
 
+pub inline fn Votes.add(edit self, first_grain: Int, second_grain: Int) {
+  vote = (first_grain * second_grain).sign()
+  @lead += vote
+  @count += vote.abs()
+}
+
 pub fn compare(original: Picture, crop: Crop, finished: Picture, area: Area) -> Votes {
   (x, width) = (area.left, area.right - area.left)
   var votes = Votes { lead: 0, count: 0 }
@@ -37,9 +43,7 @@ pub fn compare(original: Picture, crop: Crop, finished: Picture, area: Area) -> 
     old_lower = original.span(crop.x + x, crop.y + y + 1, width)
     (upper, lower) = (finished.span(x, y, width), finished.span(x, y + 1, width))
     for column in 0..width - 1 {
-      vote = (Int(between(old_upper, old_lower, column)) * between(upper, lower, column)).sign()
-      votes.lead += vote
-      votes.count += vote.abs()
+      votes.add(between(old_upper, old_lower, column), between(upper, lower, column))
     }
   }
 

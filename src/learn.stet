@@ -3,23 +3,25 @@
 import parallel
 import ./colors { Adjustment, Painter }
 import ./fit { Aim, Fit, Stiffness }
-import ./pairs { Pair, brightness, patch_size }
+import ./pairs { Pair, brightness, grain_votes, patch_size }
 import ./recipes { Recipe, Shape }
 import ./tables
 
 // `pixel_count` is the size of the picture that the pairs stand for.
 pub fn adjustment(pairs: [Pair], pixel_count: Size) -> Adjustment {
   if pairs.is_empty() { return Adjustment.unchanged() }
-  if not is_negative(pairs) { return positive_adjustment(pairs, pixel_count) }
+  if not is_negative(pairs) or directions(pairs).has(:rising) {
+    return best_adjustment(pairs, pixel_count)
+  }
 
-  // A mix is fitted with rising curves. So a negative is learned from the original's own negative,
-  // and then its first tables are turned around.
+  // A negative is learned from the original's own negative, and then its first tables are turned
+  // around.
   var flipped = copy pairs
   for edit pair in flipped {
     for edit sample in pair.original { sample = 255 - sample }
   }
 
-  var learned = positive_adjustment(flipped, pixel_count)
+  var learned = best_adjustment(flipped, pixel_count)
   for edit tones in learned.tones { tones.reverse() }
   cheaper(
     Candidate.of(Adjustment.unchanged(), pairs, pixel_count),
@@ -40,33 +42,54 @@ fn trend(pairs: [Pair], measure: fn([u8; 3]) -> Int) -> F64 {
   pairs.sum(pair => (F64(measure(pair.original)) - mean) * F64(measure(pair.finished)))
 }
 
-fn positive_adjustment(pairs: [Pair], pixel_count: Size) -> Adjustment {
+type Direction = rising | falling | unclear
+
+// Which way each finished channel runs as all of the original's rise. It goes by their grain, since
+// the bluer parts of a picture can be its darker ones with no adjustment at all.
+fn directions(pairs: [Pair]) -> List<Direction> {
+  [0, 1, 2].map(channel => {
+    votes = grain_votes(pairs, channel)
+    if votes.lead * votes.lead <= 16 * votes.count { return Direction.unclear }
+    if votes.lead > 0 { Direction.rising } else { Direction.falling }
+  })
+}
+
+fn best_adjustment(pairs: [Pair], pixel_count: Size) -> Adjustment {
   unmixed = best_unmixed(pairs, pixel_count)
   if unmixed.bytes < worth_a_mix { return unmixed.adjustment }
 
+  // A mix is fitted with rising curves, so a channel that falls is inverted until the end.
+  runs = directions(pairs)
+  falling = [0, 1, 2].filter(channel => runs[channel] is :falling)
+  var upright = copy pairs
+  for channel in falling {
+    for edit pair in upright { pair.finished[channel] = 255 - pair.finished[channel] }
+  }
+
   // Each round has fewer fits and more pairs.
-  (few, more) = (spread(pairs, 4000), spread(pairs, 20_000))
+  (few, more) = (spread(upright, 4000), spread(upright, 20_000))
   rough = best_rough_fits(few, more)
 
   // A rough fit doesn't round well yet, so within a patch, tables can beat a mix that's really
   // there. They can't across pairs that are spread out.
   (_, promise) = cheapest(rough, more, pixel_count)
-  if estimated_bytes(unmixed.adjustment, more, pixel_count) <= promise.bytes {
+  if estimated_bytes(unmixed.adjustment, spread(pairs, more.size), pixel_count) <= promise.bytes {
     return unmixed.adjustment
   }
 
   fits = parallel.map(rough, fit => close_fit(fit, more)).flat_map(fit => fit.with_smooth_rival())
-  (best, close) = cheapest(fits, pairs, pixel_count)
+  (best, close) = cheapest(fits, upright, pixel_count)
   if unmixed.bytes <= close.bytes { return unmixed.adjustment }
 
-  exact = exact_fit(best, pairs)
-  var found = cheaper(close, Candidate.of(exact.rounded(pairs), pairs, pixel_count))
+  exact = exact_fit(best, upright)
+  var found = cheaper(close, Candidate.of(exact.rounded(upright), upright, pixel_count))
   if exact.recipe.shape is :before_mix {
     whole = exact_fit(exact.with_whole_tones(), more)
-    found = cheaper(found, Candidate.of(whole.rounded(pairs), pairs, pixel_count))
+    found = cheaper(found, Candidate.of(whole.rounded(upright), upright, pixel_count))
   }
 
-  found.adjustment
+  for channel in falling { found.adjustment.invert(channel) }
+  cheaper(unmixed, Candidate.of(found.adjustment, pairs, pixel_count)).adjustment
 }
 
 fn best_unmixed(pairs: [Pair], pixel_count: Size) -> Candidate {

@@ -90,6 +90,21 @@ test "a negative's mix is learned too" {
   expect misses_per_thousand(adjustment(pairs, large_picture), pairs) <= 30
 }
 
+test "a mix is learned though one of its channels falls" {
+  set_time_limit(120s)
+
+  // Green isn't mixed, so its levels have no fraction.
+  falling = each(1, 2)
+  pairs = pairs_under(3000, pixel => {
+    var mixed = saturated(pixel)
+    mixed[1] = pixel[1]
+    mixed[falling] = 255 - mixed[falling]
+    mixed
+  })
+
+  expect misses_per_thousand(adjustment(pairs, large_picture), pairs) <= 10
+}
+
 test "black and white is learned, though a tenth of the pairs are retouched" {
   set_time_limit(120s)
   clean = pairs_under(4000, p => [(77 * p[0] + 150 * p[1] + 29 * p[2] + 128) / 256; 3])

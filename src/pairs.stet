@@ -3,7 +3,7 @@
 // Either may be reversed, as in a negative, or where a tone curve turns back.
 import parallel
 import ./crop { Crop }
-import ./grain { Area }
+import ./grain { Area, Votes }
 import ./picture { Picture }
 
 // The same pixel in both pictures.
@@ -121,3 +121,20 @@ fn shares_detail(patch: Patch) -> Bool {
 }
 
 pub fn brightness(pixel: [u8; 3]) -> Int { Int(pixel[0]) + 2 * Int(pixel[1]) + Int(pixel[2]) }
+
+// Compares one finished channel's grain with that of the original's three together, in the first
+// square of each patch.
+pub fn grain_votes(pairs: [Pair], channel: Int) -> Votes {
+  var votes = Votes { lead: 0, count: 0 }
+  for number in 0..pairs.size / patch_size {
+    patch = pairs.chunk(number, patch_size)
+    before = first_grain(patch, pair => pair.original.sum(sample => Int(sample)))
+    votes.add(before, first_grain(patch, pair => Int(pair.finished[channel])))
+  }
+
+  votes
+}
+
+fn first_grain(patch: [Pair], measure: fn(Pair) -> Int) -> Int {
+  measure(patch[0]) + measure(patch[side + 1]) - measure(patch[1]) - measure(patch[side])
+}
