@@ -1,24 +1,19 @@
 // Compares the finest texture of two pictures. Shapes, shading and patterns can look alike by
 // coincidence, but grain matches only where one picture was made from the other.
 import ./crop { Crop }
-import ./picture { Picture }
-
-// The brightness of a row's pixel, in quarters of a sample value.
-pub inline fn brightness(row: [u8], x: Size) -> i16 {
-  i16(row[3 * x]) + 2 * i16(row[3 * x + 1]) + i16(row[3 * x + 2])
-}
+import ./mono { Masks, Mono, brightness }
 
 // Grain is one diagonal of a square of four pixels minus the other, which cancels even shading.
 // Nothing is rounded, since a smooth picture's only grain is its own rounding.
-pub inline fn between(upper: [u8], lower: [u8], x: Size) -> i16 {
-  falling = brightness(upper, x) + brightness(lower, x + 1)
-  rising = brightness(lower, x) + brightness(upper, x + 1)
+pub inline fn between(upper: [u8], lower: [u8], x: Size, masks: Masks) -> i16 {
+  falling = brightness(upper, x, masks) + brightness(lower, x + 1, masks)
+  rising = brightness(lower, x, masks) + brightness(upper, x + 1, masks)
   falling - rising
 }
 
 // The grain of the square whose top left pixel is (x, y).
-pub fn at(picture: Picture, x: Int, y: Int) -> i16 {
-  between(picture.span(x, y, 2), picture.span(x, y + 1, 2), 0)
+pub fn at(view: Mono, x: Int, y: Int) -> i16 {
+  between(view.picture.span(x, y, 2), view.picture.span(x, y + 1, 2), 0, view.masks)
 }
 
 // Some of the finished picture's pixels. The right and the bottom are just past them.
@@ -35,15 +30,18 @@ pub inline fn Votes.add(edit self, first_grain: Int, second_grain: Int) {
   @count += vote.abs()
 }
 
-pub fn compare(original: Picture, crop: Crop, finished: Picture, area: Area) -> Votes {
+pub fn Votes.is_beyond_chance(self) -> Bool { @lead * @lead > 16 * @count }
+
+pub fn compare(original: Mono, crop: Crop, finished: Mono, area: Area) -> Votes {
   (x, width) = (area.left, area.right - area.left)
   var votes = Votes { lead: 0, count: 0 }
   for y in area.top..area.bottom - 1 {
-    old_upper = original.span(crop.x + x, crop.y + y, width)
-    old_lower = original.span(crop.x + x, crop.y + y + 1, width)
-    (upper, lower) = (finished.span(x, y, width), finished.span(x, y + 1, width))
+    old_upper = original.picture.span(crop.x + x, crop.y + y, width)
+    old_lower = original.picture.span(crop.x + x, crop.y + y + 1, width)
+    (upper, lower) = (finished.picture.span(x, y, width), finished.picture.span(x, y + 1, width))
     for column in 0..width - 1 {
-      votes.add(between(old_upper, old_lower, column), between(upper, lower, column))
+      before = between(old_upper, old_lower, column, original.masks)
+      votes.add(before, between(upper, lower, column, finished.masks))
     }
   }
 

@@ -1,3 +1,5 @@
+import ./picture
+
 fn gray_file(samples: [u8; 6]) -> List<u8> {
   picture.to_file(3, 2, List.filled_by(18, place => samples[place / 3]))
 }
@@ -6,7 +8,12 @@ fn gray_file(samples: [u8; 6]) -> List<u8> {
 fn votes_of(before: [u8; 6], after: [u8; 6]) -> Votes {
   (original, finished) = (gray_file(before), gray_file(after))
   whole = Area { left: 0, top: 0, right: 3, bottom: 2 }
-  compare(picture.parse(original), Crop { x: 0, y: 0 }, picture.parse(finished), whole)
+  compare(
+    Mono.of(picture.parse(original)),
+    Crop { x: 0, y: 0 },
+    Mono.of(picture.parse(finished)),
+    whole,
+  )
 }
 
 test "grain votes by its sign, and shading has no vote" {

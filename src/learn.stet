@@ -3,7 +3,8 @@
 import parallel
 import ./colors { Adjustment, Painter }
 import ./fit { Aim, Fit, Stiffness }
-import ./pairs { Pair, brightness, grain_votes, patch_size }
+import ./mono
+import ./pairs { Pair, grain_votes, patch_size }
 import ./recipes { Recipe, Shape }
 import ./tables
 
@@ -32,7 +33,7 @@ pub fn adjustment(pairs: [Pair], pixel_count: Size) -> Adjustment {
 // Whether the original's brighter pixels tend to be the finished picture's darker ones. Clipping a
 // channel can give that impression, so the channels have to bear it out one by one too.
 fn is_negative(pairs: [Pair]) -> Bool {
-  trend(pairs, brightness) < 0.0
+  trend(pairs, pixel => Int(mono.brightness(pixel, 0, [0; 3]))) < 0.0
     and [0, 1, 2].sum(channel => trend(pairs, pixel => Int(pixel[channel]))) < 0.0
 }
 
@@ -49,7 +50,7 @@ type Direction = rising | falling | unclear
 fn directions(pairs: [Pair]) -> List<Direction> {
   [0, 1, 2].map(channel => {
     votes = grain_votes(pairs, channel)
-    if votes.lead * votes.lead <= 16 * votes.count { return Direction.unclear }
+    if not votes.is_beyond_chance() { return Direction.unclear }
     if votes.lead > 0 { Direction.rising } else { Direction.falling }
   })
 }

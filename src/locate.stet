@@ -10,6 +10,7 @@
 import parallel
 import ./crop { Crop }
 import ./grain { Area }
+import ./mono { Masks, Mono }
 import ./picture { Picture, Side }
 
 // The finished picture is halved for as long as its shorter side stays this long.
@@ -40,6 +41,10 @@ fn search(original: Picture, finished: Picture, is_thorough: Bool) -> Crop? {
     return Crop { x: 0, y: 0 }
   }
 
+  best_crop(Mono.of(original), Mono.of(finished), is_thorough)
+}
+
+fn best_crop(original: Mono, finished: Mono, is_thorough: Bool) -> Crop {
   (whole, part) = (Plane.of(original), Plane.of(finished))
   likely = best_matches(whole, part)
   first = agreement(original, likely[0].crop, finished)
@@ -57,7 +62,7 @@ fn search(original: Picture, finished: Picture, is_thorough: Bool) -> Crop? {
 // Scores how much of the finished picture has the original's grain at this crop, if it plainly
 // does.
 pub fn plain_score(original: Picture, crop: Crop, finished: Picture) -> Int? {
-  found = agreement(original, crop, finished)
+  found = agreement(Mono.of(original), crop, Mono.of(finished))
   if found.is_plain() { found.score } else { none }
 }
 
@@ -72,10 +77,10 @@ fn Agreement.is_plain(self) -> Bool { 8 * @score >= @most and @is_beyond_chance(
 
 // A patch counts by the square of its lead, so that a sitter who matches well outweighs a larger
 // backdrop that matches a little.
-fn agreement(original: Picture, crop: Crop, finished: Picture) -> Agreement {
+fn agreement(original: Mono, crop: Crop, finished: Mono) -> Agreement {
   var found = Agreement { crop }
-  for (top, bottom) in patches(finished.height) {
-    for (left, right) in patches(finished.width) {
+  for (top, bottom) in patches(finished.picture.height) {
+    for (left, right) in patches(finished.picture.width) {
       area = Area { left, top, right: right + 1, bottom: bottom + 1 }
       votes = grain.compare(original, crop, finished, area)
       squares = (right - left) * (bottom - top)
@@ -117,27 +122,29 @@ fn best_few(take matches: List<Match>) -> List<Match> {
 // keep near this many votes, which take about a tenth of a second.
 const grain_votes = 10_000_000_000
 
-fn grain_matches(original: Picture, finished: Picture) -> List<Match> {
-  positions = (original.width - finished.width + 1) * (original.height - finished.height + 1)
+fn grain_matches(original: Mono, finished: Mono) -> List<Match> {
+  (width, height) = (finished.picture.width, finished.picture.height)
+  positions = (original.picture.width - width + 1) * (original.picture.height - height + 1)
   probes = grain_probes(finished, (grain_votes / positions).isqrt().clamp(grid / 2, 2 * grid))
-  search_everywhere(Plane.grain_signs(original), finished.width, finished.height, probes, :grain)
+  search_everywhere(Plane.grain_signs(original), width, height, probes, :grain)
 }
 
 // A byte for each pixel: its brightness, or else a sign, with 255 for -1.
 data Plane { width: Side, height: Side, values: List<u8> }
 
-fn Plane.of(picture: Picture) -> Plane {
+fn Plane.of(view: Mono) -> Plane {
+  picture = view.picture
   Plane.filled_by(picture.width, picture.height, (y, edit row) => {
-    fill_brightness(picture.span(0, y, picture.width), edit row)
+    fill_brightness(picture.span(0, y, picture.width), view.masks, edit row)
   })
 }
 
 // The last row and column have none.
-fn Plane.grain_signs(picture: Picture) -> Plane {
-  width = picture.width
+fn Plane.grain_signs(view: Mono) -> Plane {
+  (picture, width) = (view.picture, view.picture.width)
   Plane.filled_by(width, picture.height, (y, edit row) => {
     if y == picture.height - 1 { return }
-    fill_grain_signs(picture.span(0, y, width), picture.span(0, y + 1, width), edit row)
+    fill_grain_signs(picture.span(0, y, width), picture.span(0, y + 1, width), view.masks, edit row)
   })
 }
 
@@ -164,17 +171,17 @@ fn Plane.filled_by(width: Side, height: Side, fill_row: pure fn(Int, edit [u8]))
   Plane { width, height, values }
 }
 
-simd fn fill_brightness(pixels: [u8], edit row: [u8]) {
+simd fn fill_brightness(pixels: [u8], masks: Masks, edit row: [u8]) {
   require pixels.size == 3 * row.size
 
-  for x in 0..row.size { row[x] = u8((grain.brightness(pixels, x) + 2) / 4) }
+  for x in 0..row.size { row[x] = u8((mono.brightness(pixels, x, masks) + 2) / 4) }
 }
 
-simd fn fill_grain_signs(upper: [u8], lower: [u8], edit row: [u8]) {
+simd fn fill_grain_signs(upper: [u8], lower: [u8], masks: Masks, edit row: [u8]) {
   require upper.size == 3 * row.size, lower.size == upper.size
 
   for x in 0..row.size - 1 {
-    row[x] = u8.wrap(grain.between(upper, lower, x).clamp(-1, 1))
+    row[x] = u8.wrap(grain.between(upper, lower, x, masks).clamp(-1, 1))
   }
 }
 
@@ -235,14 +242,14 @@ fn Plane.probes(self) -> List<Probe> {
 
 // Picks some middling grain from each of `count` by `count` cells. The strongest may be stripes,
 // and the faintest may be rounding.
-fn grain_probes(picture: Picture, count: Size) -> List<Probe> {
+fn grain_probes(view: Mono, count: Size) -> List<Probe> {
   var probes = List<Probe>()
-  for (top, bottom) in cells(picture.height, count) {
-    for (left, right) in cells(picture.width, count) {
+  for (top, bottom) in cells(view.picture.height, count) {
+    for (left, right) in cells(view.picture.width, count) {
       var specks = List<(Int, Probe)>()
       for y in top..bottom {
         for x in left..right {
-          amount = Int(grain.at(picture, x, y))
+          amount = Int(grain.at(view, x, y))
           if amount != 0 {
             specks.push((amount.abs(), Probe { x, y, sign: amount.sign() }))
           }

@@ -4,6 +4,7 @@
 import parallel
 import ./crop { Crop }
 import ./grain { Area, Votes }
+import ./mono { Masks, Mono }
 import ./picture { Picture }
 
 // The same pixel in both pictures.
@@ -23,13 +24,14 @@ const enough_pairs = 1000
 pub fn collect(original: Picture, crop: Crop, finished: Picture) -> List<Pair> {
   spacing = max((finished.width * finished.height / wanted_patches).isqrt(), side)
   (across, down) = (finished.width - side + spacing, finished.height - side + spacing)
+  (whole, part) = (Mono.of(original), Mono.of(finished))
   rows = parallel.filled_by(down / spacing, row => {
     var found = Found {}
     for column in 0..across / spacing {
       (x, y) = (column * spacing, row * spacing)
       patch = patch_at(original, crop, finished, x, y)
-      if not shares_detail(patch) { continue }
-      if shares_grain(original, crop, finished, x, y) {
+      if not shares_detail(patch, whole.masks, part.masks) { continue }
+      if shares_grain(whole, crop, part, x, y) {
         found.sure.extend(patch)
       } else {
         found.doubtful.extend(patch)
@@ -73,12 +75,12 @@ fn mark_samples(edit seen: [[Bool; 256]; 3], pair: Pair) -> Bool {
 const border = 2
 
 // A new backdrop can have the old one's shading or stripes, but not its grain.
-fn shares_grain(original: Picture, crop: Crop, finished: Picture, x: Int, y: Int) -> Bool {
+fn shares_grain(original: Mono, crop: Crop, finished: Mono, x: Int, y: Int) -> Bool {
   area = Area {
     left: max(x - border, 0),
     top: max(y - border, 0),
-    right: min(x + side + border, finished.width),
-    bottom: min(y + side + border, finished.height),
+    right: min(x + side + border, finished.picture.width),
+    bottom: min(y + side + border, finished.picture.height),
   }
 
   votes = grain.compare(original, crop, finished, area)
@@ -102,14 +104,14 @@ fn patch_at(original: Picture, crop: Crop, finished: Picture, x: Int, y: Int) ->
 }
 
 // Tests whether the changes in brightness from pixel to pixel have a correlation beyond ±0.7.
-fn shares_detail(patch: Patch) -> Bool {
+fn shares_detail(patch: Patch, original: Masks, finished: Masks) -> Bool {
   var products = 0, original_squares = 0, finished_squares = 0
   for line in 0..side {
     for step in 1..side {
       (along, down) = (line * side + step, step * side + line)
       for (from, to) in [(along - 1, along), (down - side, down)] {
-        before = brightness(patch[to].original) - brightness(patch[from].original)
-        after = brightness(patch[to].finished) - brightness(patch[from].finished)
+        before = change(patch[from].original, patch[to].original, original)
+        after = change(patch[from].finished, patch[to].finished, finished)
         products += before * after
         original_squares += before * before
         finished_squares += after * after
@@ -120,7 +122,9 @@ fn shares_detail(patch: Patch) -> Bool {
   2 * products * products > original_squares * finished_squares
 }
 
-pub fn brightness(pixel: [u8; 3]) -> Int { Int(pixel[0]) + 2 * Int(pixel[1]) + Int(pixel[2]) }
+inline fn change(from: [u8; 3], to: [u8; 3], masks: Masks) -> Int {
+  mono.brightness(to, 0, masks) - mono.brightness(from, 0, masks)
+}
 
 // Compares one finished channel's grain with that of the original's three together, in the first
 // square of each patch.

@@ -1,0 +1,44 @@
+// A picture seen in one tone, which is how crops and shared grain are found.
+//
+// In a duotone, one channel may fall as another rises, so that their sum is flat. Such a channel is
+// inverted before they're added. The result may be a negative.
+import ./grain { Votes }
+import ./picture { Picture }
+
+// A channel has 255 if it's inverted, and otherwise 0.
+pub type Masks = [u8; 3]
+
+pub data Mono { picture: Picture, masks: Masks }
+
+pub fn Mono.of(picture: Picture) -> Mono {
+  inverts_red = are_opposed(picture, 0, 1)
+  inverts_blue = are_opposed(picture, 2, 1) or (not inverts_red and are_opposed(picture, 2, 0))
+  Mono { picture, masks: [u8(255 * Int(inverts_red)), 0, u8(255 * Int(inverts_blue))] }
+}
+
+// The brightness of a row's pixel, in quarters of a sample value.
+pub inline fn brightness(row: [u8], x: Size, masks: Masks) -> i16 {
+  (red, green, blue) = (row[3 * x] ^ masks[0], row[3 * x + 1] ^ masks[1], row[3 * x + 2] ^ masks[2])
+  i16(red) + 2 * i16(green) + i16(blue)
+}
+
+// Channels are compared at up to this many squares each way.
+const grid = 32
+
+// Whether two channels' grain nearly always has opposite signs, and beyond chance. Strong
+// saturation sets them against each other too, but much less often.
+fn are_opposed(picture: Picture, first: Int, second: Int) -> Bool {
+  var votes = Votes { lead: 0, count: 0 }
+  for y in 0..picture.height - 1 by picture.height / grid + 1 {
+    for x in 0..picture.width - 1 by picture.width / grid + 1 {
+      (upper, lower) = (picture.span(x, y, 2), picture.span(x, y + 1, 2))
+      votes.add(channel_grain(upper, lower, first), channel_grain(upper, lower, second))
+    }
+  }
+
+  3 * votes.lead < -2 * votes.count and votes.is_beyond_chance()
+}
+
+fn channel_grain(upper: [u8], lower: [u8], channel: Int) -> Int {
+  Int(upper[channel]) + Int(lower[3 + channel]) - Int(lower[channel]) - Int(upper[3 + channel])
+}
