@@ -30,7 +30,8 @@ pub inline fn Votes.add(edit self, first_grain: Int, second_grain: Int) {
   @count += vote.abs()
 }
 
-pub fn Votes.is_beyond_chance(self) -> Bool { @lead * @lead > 16 * @count }
+// Whether the lead is further below zero than chance would put it.
+pub fn Votes.is_reversed(self) -> Bool { @lead < 0 and @lead * @lead > 16 * @count }
 
 pub fn compare(original: Mono, crop: Crop, finished: Mono, area: Area) -> Votes {
   (x, width) = (area.left, area.right - area.left)

@@ -11,9 +11,35 @@ import ./tables
 // `pixel_count` is the size of the picture that the pairs stand for.
 pub fn adjustment(pairs: [Pair], pixel_count: Size) -> Adjustment {
   if pairs.is_empty() { return Adjustment.unchanged() }
-  if not is_negative(pairs) or directions(pairs).has(:rising) {
-    return best_adjustment(pairs, pixel_count)
+
+  // This goes by the grain, since a picture's bluer parts can be its darker ones with no
+  // adjustment.
+  falling = [0, 1, 2].filter(channel => grain_votes(pairs, channel).is_reversed())
+  if falling.size is 0 | 3 { return one_way_adjustment(pairs, pixel_count) }
+
+  // A channel that's mostly clipped can seem to fall, so the other way is tried too, unless this
+  // leaves under a byte for each 250 pixels.
+  both_ways = Candidate.of(two_way_adjustment(pairs, falling, pixel_count), pairs, pixel_count)
+  if both_ways.bytes_for_errors() < F64(pixel_count) / 250.0 { return both_ways.adjustment }
+  one_way = Candidate.of(one_way_adjustment(pairs, pixel_count), pairs, pixel_count)
+  cheaper(one_way, both_ways).adjustment
+}
+
+// A mix is fitted with rising curves. So if only some channels fall, as in a duotone, they're
+// inverted while it's learned.
+fn two_way_adjustment(pairs: [Pair], falling: [Int], pixel_count: Size) -> Adjustment {
+  var upright = copy pairs
+  for edit pair in upright {
+    for channel in falling { pair.finished[channel] = 255 - pair.finished[channel] }
   }
+
+  var learned = positive_adjustment(upright, pixel_count)
+  for channel in falling { learned.invert(channel) }
+  learned
+}
+
+fn one_way_adjustment(pairs: [Pair], pixel_count: Size) -> Adjustment {
+  if not is_negative(pairs) { return positive_adjustment(pairs, pixel_count) }
 
   // A negative is learned from the original's own negative, and then its first tables are turned
   // around.
@@ -22,7 +48,7 @@ pub fn adjustment(pairs: [Pair], pixel_count: Size) -> Adjustment {
     for edit sample in pair.original { sample = 255 - sample }
   }
 
-  var learned = best_adjustment(flipped, pixel_count)
+  var learned = positive_adjustment(flipped, pixel_count)
   for edit tones in learned.tones { tones.reverse() }
   cheaper(
     Candidate.of(Adjustment.unchanged(), pairs, pixel_count),
@@ -43,60 +69,42 @@ fn trend(pairs: [Pair], measure: fn([u8; 3]) -> Int) -> F64 {
   pairs.sum(pair => (F64(measure(pair.original)) - mean) * F64(measure(pair.finished)))
 }
 
-type Direction = rising | falling | unclear
-
-// Which way each finished channel runs as all of the original's rise. It goes by their grain, since
-// the bluer parts of a picture can be its darker ones with no adjustment at all.
-fn directions(pairs: [Pair]) -> List<Direction> {
-  [0, 1, 2].map(channel => {
-    votes = grain_votes(pairs, channel)
-    if not votes.is_beyond_chance() { return Direction.unclear }
-    if votes.lead > 0 { Direction.rising } else { Direction.falling }
-  })
-}
-
-fn best_adjustment(pairs: [Pair], pixel_count: Size) -> Adjustment {
+fn positive_adjustment(pairs: [Pair], pixel_count: Size) -> Adjustment {
   unmixed = best_unmixed(pairs, pixel_count)
   if unmixed.bytes < worth_a_mix { return unmixed.adjustment }
 
-  // A mix is fitted with rising curves, so a channel that falls is inverted until the end.
-  runs = directions(pairs)
-  falling = [0, 1, 2].filter(channel => runs[channel] is :falling)
-  var upright = copy pairs
-  for channel in falling {
-    for edit pair in upright { pair.finished[channel] = 255 - pair.finished[channel] }
-  }
-
   // Each round has fewer fits and more pairs.
-  (few, more) = (spread(upright, 4000), spread(upright, 20_000))
+  (few, more) = (spread(pairs, 4000), spread(pairs, 20_000))
   rough = best_rough_fits(few, more)
 
   // A rough fit doesn't round well yet, so within a patch, tables can beat a mix that's really
   // there. They can't across pairs that are spread out.
   (_, promise) = cheapest(rough, more, pixel_count)
-  if estimated_bytes(unmixed.adjustment, spread(pairs, more.size), pixel_count) <= promise.bytes {
+  if estimated_bytes(unmixed.adjustment, more, pixel_count) <= promise.bytes {
     return unmixed.adjustment
   }
 
   fits = parallel.map(rough, fit => close_fit(fit, more)).flat_map(fit => fit.with_smooth_rival())
-  (best, close) = cheapest(fits, upright, pixel_count)
+  (best, close) = cheapest(fits, pairs, pixel_count)
   if unmixed.bytes <= close.bytes { return unmixed.adjustment }
 
-  exact = exact_fit(best, upright)
-  var found = cheaper(close, Candidate.of(exact.rounded(upright), upright, pixel_count))
+  exact = exact_fit(best, pairs)
+  var found = cheaper(close, Candidate.of(exact.rounded(pairs), pairs, pixel_count))
   if exact.recipe.shape is :before_mix {
     whole = exact_fit(exact.with_whole_tones(), more)
-    found = cheaper(found, Candidate.of(whole.rounded(upright), upright, pixel_count))
+    found = cheaper(found, Candidate.of(whole.rounded(pairs), pairs, pixel_count))
   }
 
-  for channel in falling { found.adjustment.invert(channel) }
-  cheaper(unmixed, Candidate.of(found.adjustment, pairs, pixel_count)).adjustment
+  found.adjustment
 }
 
 fn best_unmixed(pairs: [Pair], pixel_count: Size) -> Candidate {
-  rivals = [Adjustment.unchanged(), tables.from_medians(pairs), tables.from_rises(pairs)]
-  candidates = parallel.map(rivals, rival => Candidate.of(rival, pairs, pixel_count))
-  candidates.min_by(candidate => candidate.bytes) else panic("there are three")
+  plain = cheaper(
+    Candidate.of(Adjustment.unchanged(), pairs, pixel_count),
+    Candidate.of(tables.from_medians(pairs), pairs, pixel_count),
+  )
+  if plain.bytes_for_errors() < 1.0 { return plain }
+  cheaper(plain, Candidate.of(tables.from_rises(pairs), pairs, pixel_count))
 }
 
 fn spread(pairs: [Pair], max_count: Size) -> List<Pair> {
@@ -113,6 +121,8 @@ data Candidate { adjustment: Adjustment, bytes: F64 }
 fn Candidate.of(take adjustment: Adjustment, pairs: [Pair], pixel_count: Size) -> Candidate {
   Candidate { adjustment, bytes: estimated_bytes(adjustment, pairs, pixel_count) }
 }
+
+fn Candidate.bytes_for_errors(self) -> F64 { @bytes - F64(@adjustment.encode().size) }
 
 fn cheaper(take first: Candidate, take second: Candidate) -> Candidate {
   if second.bytes < first.bytes { second } else { first }

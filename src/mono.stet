@@ -25,18 +25,27 @@ pub inline fn brightness(row: [u8], x: Size, masks: Masks) -> i16 {
 // Channels are compared at up to this many squares each way.
 const grid = 32
 
-// Whether two channels' grain nearly always has opposite signs, and beyond chance. Strong
-// saturation sets them against each other too, but much less often.
+// Strong saturation sets some of two channels' grain against each other, but a duotone does that to
+// most of the fainter one's. In a smooth or faint duotone, much of the grain is rounding, but its
+// shades still run opposite ways from nearly every square to the next.
 fn are_opposed(picture: Picture, first: Int, second: Int) -> Bool {
-  var votes = Votes { lead: 0, count: 0 }
+  var by_grain = Votes { lead: 0, count: 0 }, by_shade = Votes { lead: 0, count: 0 }
+  var in_first = 0, in_second = 0, previous = picture.span(0, 0, 1)
   for y in 0..picture.height - 1 by picture.height / grid + 1 {
     for x in 0..picture.width - 1 by picture.width / grid + 1 {
       (upper, lower) = (picture.span(x, y, 2), picture.span(x, y + 1, 2))
-      votes.add(channel_grain(upper, lower, first), channel_grain(upper, lower, second))
+      (one, other) = (channel_grain(upper, lower, first), channel_grain(upper, lower, second))
+      by_grain.add(one, other)
+      in_first += Int(one != 0)
+      in_second += Int(other != 0)
+      by_shade.add(Int(upper[first]) - previous[first], Int(upper[second]) - previous[second])
+      previous = upper
     }
   }
 
-  3 * votes.lead < -2 * votes.count and votes.is_beyond_chance()
+  by_grain.is_reversed()
+    and (-5 * by_grain.lead > 3 * min(in_first, in_second)
+      or -10 * by_shade.lead > 9 * by_shade.count)
 }
 
 fn channel_grain(upper: [u8], lower: [u8], channel: Int) -> Int {

@@ -1,5 +1,6 @@
 import ./studio/handwork { duotone }
 import ./studio/scenes { Grade, Style, Texture }
+import ./studio/trials { Trial }
 
 fn masks_of(file: [u8]) -> Masks { Mono.of(picture.parse(file)).masks }
 
@@ -17,4 +18,10 @@ test "other adjustments, and a single pixel, are seen as they are" {
   }
 
   expect masks_of("P6 1 1 255\nabc") == [0, 0, 0]
+}
+
+test "a smooth picture's mix isn't taken for a duotone" {
+  set_time_limit(120s)
+  trial = Trial { seed: 85, style: :mix_then_curves, lighting: :flat, texture: :smooth }
+  expect masks_of(trial.draw().finished) == [0, 0, 0]
 }
