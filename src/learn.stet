@@ -1,11 +1,12 @@
 // Learns the color adjustment from pairs of pixels. It fits several, and keeps the one that should
 // make the smallest file. A poor fit only costs bytes, since every error is stored.
 import parallel
-import ./colors { Adjustment, Painter }
+import ./colors { Adjustment }
 import ./fit { Aim, Fit, Stiffness }
 import ./mono
-import ./pairs { Pair, grain_votes, patch_size }
+import ./pairs { Pair, grain_votes }
 import ./recipes { Recipe, Shape }
+import ./rehearsal
 import ./tables
 
 // `pixel_count` is the size of the picture that the pairs stand for.
@@ -231,38 +232,8 @@ fn exact_fit(take close: Fit, pairs: [Pair]) -> Fit {
 // The smaller the margin, the fewer pairs there are to pull on a curve.
 fn stiffness_at(margin: F64) -> Stiffness { Stiffness { ..supple, curves: 1e-4 * margin } }
 
-// An area that's evenly missed costs a little where the coder starts afresh. This is for one
-// channel of one patch.
-const bits_per_drift = 0.06
-
-// Adds the adjustment's own size to the entropy of its errors over the whole picture. The coder
-// follows a drift in the misses, so an error is how far a miss is from the mean of its patch.
+// Adds the adjustment's own size to that of its errors over the whole picture.
 fn estimated_bytes(candidate: Adjustment, pairs: [Pair], pixel_count: Size) -> F64 {
-  painter = Painter.new(candidate)
-  var counts = [0; 256], drifts = 0, painted = [u8(0); 3]
-  for patch in pairs.chunks(patch_size) {
-    var misses = [[0; patch_size]; 3]
-    for at, pair in patch {
-      painter.paint(pair.original, edit painted)
-      for channel in 0..3 {
-        misses[channel][at] = i8.wrap(pair.finished[channel] -% painted[channel])
-      }
-    }
-
-    for own in misses {
-      drift = (own.sum() + patch_size / 2).floor_div(patch_size)
-      drifts += Int(drift != 0)
-      for miss in own[..patch.size] { counts[Int(u8.wrap(miss - drift))] += 1 }
-    }
-  }
-
-  // An error that isn't zero also costs a tile its exactness.
-  var bits = F64(3 * pairs.size - counts[0]) + bits_per_drift * F64(drifts)
-  for count in counts {
-    if count > 0 {
-      bits += F64(count) * (F64(3 * pairs.size) / F64(count)).log2()
-    }
-  }
-
+  bits = rehearsal.bits(candidate, pairs)
   F64(candidate.encode().size) + bits / 8.0 * F64(pixel_count) / F64(pairs.size)
 }

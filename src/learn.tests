@@ -20,7 +20,7 @@ fn pairs_under(count: Size, edit_pixel: fn([Int; 3]) -> [Int; 3]) -> List<Pair> 
 
 // Returns how many samples in each thousand the learned adjustment gets wrong.
 fn misses_per_thousand(learned: Adjustment, pairs: [Pair]) -> Int {
-  painter = Painter.new(learned)
+  painter = colors.Painter.new(learned)
   var misses = 0, painted = [u8(0); 3]
   for pair in pairs {
     painter.paint(pair.original, edit painted)

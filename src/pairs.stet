@@ -11,7 +11,7 @@ import ./picture { Picture }
 pub data Pair { original: [u8; 3], finished: [u8; 3] }
 
 // A patch is a square of this many pixels.
-const side = 4
+pub const side = 4
 pub const patch_size = side * side
 
 // A large picture's patches are spaced out, so that there are about this many.
