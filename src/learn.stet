@@ -18,12 +18,12 @@ pub fn adjustment(pairs: [Pair], pixel_count: Size) -> Adjustment {
   falling = [0, 1, 2].filter(channel => grain_votes(pairs, channel).is_reversed())
   if falling.size is 0 | 3 { return one_way_adjustment(pairs, pixel_count) }
 
-  // A channel that's mostly clipped can seem to fall, so the other way is tried too, unless this
-  // leaves under a byte for each 250 pixels.
+  // A channel that's mostly clipped, or whose curve turns back, can seem to fall. So unless this
+  // leaves under a byte for each 250 pixels, it has to be plainly better than the other way.
   both_ways = Candidate.of(two_way_adjustment(pairs, falling, pixel_count), pairs, pixel_count)
   if both_ways.bytes_for_errors() < F64(pixel_count) / 250.0 { return both_ways.adjustment }
   one_way = Candidate.of(one_way_adjustment(pairs, pixel_count), pairs, pixel_count)
-  cheaper(one_way, both_ways).adjustment
+  if both_ways.bytes < 0.9 * one_way.bytes { both_ways.adjustment } else { one_way.adjustment }
 }
 
 // A mix is fitted with rising curves. So if only some channels fall, as in a duotone, they're

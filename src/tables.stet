@@ -35,22 +35,30 @@ pub fn from_medians(pairs: [Pair]) -> Adjustment {
 // their neighbors too, so this goes by how much the finished samples rise within each patch.
 pub fn from_rises(pairs: [Pair]) -> Adjustment {
   for_each_channel(channel => {
-    entries = chained(rises_to_each_sample(pairs, channel))
-    lift =
-      commonest(pairs.map(pair => pair.finished[channel] -% entries[Int(pair.original[channel])]))
-    var seen = List<Int?>.filled(256, none)
+    rises = rises_to_each_sample(pairs, channel)
+    entries = chained(rises)
+    group_of = groups(entries, rises)
+
+    // The rises don't say how high a group is, so it's lifted to suit the most pairs.
+    var misses = List.filled(256, List<u8>()), is_seen = [false; 256]
     for pair in pairs {
       sample = Int(pair.original[channel])
-      seen[sample] = Int(entries[sample] +% lift)
+      misses[group_of[sample]].push(pair.finished[channel] -% entries[sample])
+      is_seen[sample] = true
     }
 
-    seen
+    lifts = misses.map(own => commonest(own))
+    List.filled_by(256, sample => {
+      if is_seen[sample] { Int(entries[sample] +% lifts[group_of[sample]]) } else { none }
+    })
   })
 }
 
 // A step between neighboring pixels, which have the samples `from` and `to` in the original. The
 // finished sample goes up by `amount`, which wraps as the coder's errors do.
 data Rise { from: u8, to: u8, amount: u8 }
+
+fn Rise.miss(self, entries: [u8; 256]) -> u8 { entries[Int(@from)] +% @amount -% entries[Int(@to)] }
 
 fn rises_to_each_sample(pairs: [Pair], channel: Int) -> List<List<Rise>> {
   var rises = List.filled(256, List<Rise>())
@@ -92,9 +100,43 @@ fn chained(rises: [List<Rise>]) -> [u8; 256] {
 
 // Moves the entries from `first` to `last` to suit the most of these rises, which end among them.
 fn shift(edit entries: [u8; 256], first: Int, last: Int, rises: [Rise]) {
-  miss =
-    commonest(rises.map(rise => entries[Int(rise.from)] +% rise.amount -% entries[Int(rise.to)]))
+  miss = commonest(rises.map(rise => rise.miss(entries)))
   for edit entry in entries[first..=last] { entry = entry +% miss }
+}
+
+// Fewer rises than this may be from a patch of a new backdrop that matched by chance.
+const enough_rises = 4
+
+// Sorts the samples into groups that hang together, and returns each one's group. Two are joined if
+// the table has enough of the rises between them, or for a rare sample, most of those that it has.
+fn groups(entries: [u8; 256], rises: [List<Rise>]) -> List<Int> {
+  var group_of = List.filled_by(256, sample => sample), sizes = rises.map(own => own.size)
+  var ties = List.filled(256, [0; 256])
+  for sample, own in rises {
+    for rise in own { ties[sample][Int(rise.from)] += Int(rise.miss(entries) == 0) }
+  }
+
+  var is_growing = true
+  while replace(edit is_growing, false) {
+    for group in 0..256 {
+      var counts = [0; 256]
+      for sample, count in ties[group] { counts[group_of[sample]] += count }
+      counts[group] = 0
+      other = counts.find_max_by(count => count) else panic("there are 256")
+      if counts[other] < min(enough_rises, sizes[group] / 2 + 1) { continue }
+
+      for sample in 0..256 {
+        if group_of[sample] == group { group_of[sample] = other }
+        count = replace(edit ties[group][sample], 0)
+        ties[other][sample] += count
+      }
+
+      sizes[other] += sizes[group]
+      is_growing = true
+    }
+  }
+
+  group_of
 }
 
 // Zero wins a tie.
