@@ -48,7 +48,10 @@ fn faults(seed: Int) -> List<Text> {
 }
 
 fn main() -> u8 {
-  all_faults = parallel.filled_by(16, seed => faults(seed)).flat_map(found => found)
+  // slow/edits.sh asks for all of the scenes.
+  step = if Env.args().is_empty() { 7 } else { 1 }
+  seeds = List.filled_by(16, seed => seed).filter(seed => seed % step == 0)
+  all_faults = parallel.map(seeds, seed => faults(seed)).flat_map(found => found)
   for fault in all_faults { Console.print(fault) }
   if all_faults.is_empty() { 0 } else { 1 }
 }

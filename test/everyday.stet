@@ -72,6 +72,9 @@ fn Checks.school_colors(edit self) {
 fn main() -> u8 {
   var exit_code: u8 = 0
   for scale in [1, 4] {
+    // slow/edits.sh asks for both sizes.
+    if scale > 1 and Env.args().is_empty() { continue }
+
     var checks = Checks { scale, original: sitting.photograph(1000 * scale, 1500 * scale) }
     checks.corners()
     checks.face()

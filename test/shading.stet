@@ -28,6 +28,10 @@ fn main() -> u8 {
     for lighting in Lighting.all {
       for texture in Texture.all {
         seed += 1
+
+        // slow/edits.sh asks for all of the scenes.
+        if seed % 5 != 3 and Env.args().is_empty() { continue }
+
         trial = Trial { seed, style, lighting, texture }
         drawn = trial.draw()
         unshaded = difference.pack(drawn.original, drawn.finished).file.size
