@@ -5,6 +5,8 @@ import server/scenarios {
 }
 import ./catalog { Catalog, Entry }
 import ./container
+import ./studio/handwork { cut, duotone, shaded, with_curve }
+import ./studio/sitting { Order }
 
 const original_file = "P6 3 2 255\nabcdefghijklmnopqr"
 const finished_file = "P6 # cropped\n2 2 255\ndefghimnoXYZ"
@@ -562,5 +564,40 @@ test "a reorder, into a folder with a stale copy and a logo" with scenarios {
       expect run_command("extract o.ppm lab.rpa {name} -o back") == CommandResult {}
       expect read_file("back") == file
     }
+  })
+}
+
+test "everyday edits are archived, and three slips destroy nothing" with scenarios {
+  set_time_limit(120s)
+  original = "P6 28 26 255\n" + reorder_rows.join("")
+  close = cut(original, Order { x: 4, y: 3, width: 20, height: 20 })
+  toned = duotone(close, [0.0, 0.0, 128.0], [255.0, 215.0, 0.0])
+  scenarios.run(main, autostart: false, () => {
+    write_file("o.ppm", original)
+    write_file("done/face.ppm", shaded(original, :light_box))
+    write_file("done/corners.ppm", shaded(with_curve(original, :gamma), :dark_corners))
+    write_file("done/duotone.ppm", toned)
+    write_file("new.ppm", cut(original, Order { x: 5, y: 2, width: 20, height: 22 }))
+    write_file("orders.txt", "two wallets\n")
+    write_file("empty.rpa", "")
+    versions = "done/face.ppm done/corners.ppm done/duotone.ppm"
+    expect run_command("archive o.ppm {versions} -o old.rpa") == CommandResult {}
+
+    before = all_files()
+    for (command, name) in [
+      ("archive o.ppm new.ppm -o old.rpa", "old.rpa"),
+      ("archive o.ppm -o new.ppm done/face.ppm", "new.ppm"),
+      ("add o.ppm old.rpa new.ppm -o orders.txt", "orders.txt"),
+    ] {
+      expect run_command(command) == stopped(2, "{name}: it already exists")
+    }
+
+    expect all_files() == before
+    expect run_command("add o.ppm old.rpa new.ppm -o empty.rpa") == CommandResult {}
+    expect run_command("verify o.ppm empty.rpa").stdout
+      == "corners.ppm: ok\nduotone.ppm: ok\nface.ppm: ok\nnew.ppm: ok\n"
+    expect run_command("extract o.ppm empty.rpa duotone.ppm -o back") == CommandResult {}
+    expect read_file_bytes("back") == toned
+    expect run_command("extract o.ppm empty.rpa face.ppm -o done/face.ppm") == CommandResult {}
   })
 }
