@@ -41,7 +41,7 @@ check() {
   echo "restored in $restoring ms, and $copying ms to verify and copy them"
   test "$restoring" -le $((3 * copying / 2))
   diff -r copies lab
-  rm -r copies lab
+  rm -r copies lab all.rpa
 }
 
 check 13500000 proof.ppm products/*
