@@ -1,6 +1,5 @@
 // Estimates what an adjustment's errors would cost, by treating each patch of pairs much as the
 // coder treats a tile. So an area that's evenly dodged or burned is nearly free here too.
-import arrays
 import parallel
 import ./colors { Adjustment, Painter }
 import ./pairs { Pair, patch_size, side }
@@ -46,7 +45,11 @@ fn Tally.add(edit self, painter: Painter, patch: [Pair]) {
     }
   }
 
-  for errors in smaller_form(arrays.map(misses, own => less_drift(own))) {
+  for errors in smaller_form([
+    less_drift(misses[0]),
+    less_drift(misses[1]),
+    less_drift(misses[2]),
+  ]) {
     for error in errors[..patch.size] { @errors[Int(u8.wrap(error))] += 1 }
   }
 }
