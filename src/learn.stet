@@ -133,7 +133,7 @@ fn cheaper(take first: Candidate, take second: Candidate) -> Candidate {
 // a little cheaper just by following retouched pairs.
 fn cheapest(fits: [Fit], pairs: [Pair], pixel_count: Size) -> (Fit, Candidate) {
   candidates = parallel.map(fits, fit => Candidate.of(fit.rounded(pairs), pairs, pixel_count))
-  best = candidates.find_where(own => candidates.all(other => own.bytes <= 1.03 * other.bytes))
+  best = candidates.find_where(own => candidates.all(other => own.bytes <= 1.015 * other.bytes))
     else panic("one of the fits is the cheapest")
   (fits[best], candidates[best])
 }
