@@ -1,9 +1,7 @@
 # Notes
 
 ## Open questions
-- `restore` replaces a file that has a version's name, but that file can be the original or the
-  archive, as with `-o .` when a version is named like its original. Rule 7 wins: it exits with 2, as
-  the other commands do, and saves nothing. Should it save the other versions first?
+None.
 
 ## Rules that must always hold
 1. My original plus the difference gives me back my finished picture, byte for byte, including every
