@@ -52,7 +52,7 @@ fn misses_per_thousand(original: Picture, finished: Picture) -> Int? {
 }
 
 // Colors that are learned from the wrong pixels get most samples wrong. But no patch that a curve's
-// turn runs through is recognized, and among stripes that's many of them. NOTES.md has that limit.
+// turn runs through is recognized, and among stripes that's many of them, as README.md says.
 table max_misses(change: Edit, texture: Texture, new_texture: Texture) -> Int {
   :solarized | :striped | :striped => 400
   :solarized | _        | _        => 60

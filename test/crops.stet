@@ -4,8 +4,8 @@ import /src/picture
 import /src/studio/trials
 
 // The seeds of scenes with a new backdrop, where posterizing has also wiped out most of the
-// sitter's grain, or in the last five, clipping has. NOTES.md has that limit. Remove a seed if its
-// crop is ever found.
+// sitter's grain, or in the last five, clipping has. README.md has that limit. Remove a seed if
+// its crop is ever found.
 const known_misses = [
   201, 205, 353, 365, 513, 525, 673, 685, 1153, 1313, 1317, 1473, 1481, 1484, 1817, 1933, 2124,
   2573, 2700,
