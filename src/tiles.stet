@@ -19,8 +19,7 @@ pub data Mode { predictor: Predictor, form: Form }
 pub data Measure { form: Form, cost: Int }
 
 // An error of size n costs log2(2n + 1) bits, which is what it takes to name one of the numbers
-// from
-// -n to n. That tracks what the adaptive codes spend, and needs no trial run of them.
+// from -n to n. That tracks what the adaptive codes spend, and needs no trial run of them.
 const error_costs: [u8; 256] = cost_of_each_error()
 
 fn cost_of_each_error() -> [u8; 256] {
