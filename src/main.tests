@@ -88,6 +88,21 @@ fn with_reorder(scene: fn()) {
   })
 }
 
+// Archives the owner's sitting with a new sky as s.rpa. One version's name starts with a dash, and
+// another has the original's.
+fn with_new_sky(scene: fn()) {
+  new_sky = samples.new_sky()
+  scenarios.run(main, autostart: false, () => {
+    write_file("o.ppm", new_sky.original)
+    write_file("done/master.ppm", new_sky.master)
+    write_file("done/-head.ppm", new_sky.head)
+    write_file("done/o.ppm", logo_file)
+    versions = "done/master.ppm done/o.ppm done/-head.ppm"
+    expect run_command("archive o.ppm {versions} -o s.rpa") == CommandResult {}
+    scene()
+  })
+}
+
 // Archives three everyday edits of a drawn original as old.rpa. new.ppm is a fourth version.
 fn with_everyday_edits(scene: fn()) {
   original = sitting.photograph(28, 26)
@@ -137,6 +152,13 @@ test "add makes the file that archive would, and extract gives each version back
       expect run_command("extract original later {name} -o back") == CommandResult {}
       expect read_file("back") == read_file(name)
     }
+  })
+}
+
+test "a name that starts with a dash is extracted after two dashes" with scenarios {
+  with_new_sky(() => {
+    expect run_command("extract o.ppm s.rpa -o back -- -head.ppm") == CommandResult {}
+    expect read_file("back") == samples.new_sky().head
   })
 }
 
@@ -213,6 +235,49 @@ test "a crop is free, and a picture with a border is stored by itself" with scen
   })
 }
 
+const new_sky_report = """
+  The finished picture is 48 x 32, cropped at (2, 3).
+
+        bytes
+          398  4 tiles predicted from the original (2 exactly)
+          100  2 tiles predicted from neighboring pixels (0 exactly)
+           64  tone tables and color mix
+           50  header, checksums and padding
+          612  in all, 13.28% of the raw pixels
+
+  +---+
+  | #o|
+  +---+
+  bits per pixel       under 1/4   under 1   under 4   4 or more
+  from the original    (blank)     .         +         #
+  from the neighbors   -           ~         o         @
+
+  """
+
+test "the map shows where the retouching and a new sky are" with scenarios {
+  with_new_sky(() => {
+    expect run_command("pack o.ppm done/master.ppm -o m.rpd")
+      == CommandResult { stdout: new_sky_report }
+    expect run_command("map o.ppm m.rpd") == CommandResult { stdout: new_sky_report }
+  })
+}
+
+const new_sky_list = """
+        bytes
+          122  -head.ppm, 24 x 20, from master.ppm
+          612  master.ppm, 48 x 32, from the original
+          117  o.ppm, 1 x 2, from the original
+           55  names and checksums
+          906  in all
+
+  """
+
+test "the list shows each version's size and base" with scenarios {
+  with_new_sky(() => {
+    expect run_command("list s.rpa") == CommandResult { stdout: new_sky_list }
+  })
+}
+
 test "verify and list go in the byte order of the names" with scenarios {
   with_archive(() => {
     write_file("done/Zoë 2", original_file)
@@ -265,6 +330,14 @@ test "a finished picture isn't taken for its own original" with scenarios {
     expect run_command("pack o.ppm f.ppm -o f.rpd").exit_code == 0
     expect run_command("unpack f.ppm f.rpd -o never.ppm")
       == stopped(1, "f.ppm: wrong checksum: this isn't the original of f.rpd")
+  })
+}
+
+test "a version's name isn't a file, and an archive isn't a difference" with scenarios {
+  with_new_sky(() => {
+    expect run_command("pack o.ppm master.ppm -o m.rpd")
+      == stopped(2, "master.ppm: no such file or folder")
+    expect run_command("map o.ppm s.rpa") == stopped(1, "s.rpa: it isn't a difference file")
   })
 }
 
@@ -383,6 +456,14 @@ test "restore saves nothing if a version is named like an input in its folder" w
 
     expect run_command("restore original kept -o lab") == CommandResult {}
     expect has_versions("lab", ["a", name])
+  })
+}
+
+test "restore saves nothing if its last version would replace the original" with scenarios {
+  with_new_sky(() => {
+    before = all_files()
+    expect run_command("restore o.ppm s.rpa -o .") == stopped(2, "./o.ppm: it's one of the inputs")
+    expect all_files() == before
   })
 }
 
