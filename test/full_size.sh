@@ -1,6 +1,6 @@
 #!/bin/sh
 # Packs and unpacks each version of a made-up sitting of 24 megapixels, and checks its size.
-set -eu
+. "$(dirname "$0")/helpers.sh"
 
 "$BIN/studio" . --height 6000
 
@@ -11,9 +11,7 @@ check() {
   cmp "$1.ppm" back.ppm
   size=$(wc -c < "$1.rpd")
   if ! grep -qF "cropped at $2" report || [ "$size" -gt "$3" ]; then
-    echo "$1: expected a crop at $2 and at most $3 bytes, but got:"
-    cat report
-    exit 1
+    fault "$1: expected a crop at $2 and at most $3 bytes, but got: $(cat report)"
   fi
 }
 

@@ -1,6 +1,6 @@
 #!/bin/sh
 # Archives a master, its four products and the proof, from a made-up sitting of 24 megapixels.
-set -eu
+. "$(dirname "$0")/helpers.sh"
 
 "$BIN/studio" . --height 6000 --products
 rm products/backdrop*

@@ -1,13 +1,13 @@
 #!/bin/sh
 # Unpacks the stored differences and archive (see src/stored.tests) with the built program, whose
 # vector code the other tests of them don't run.
-set -eu
+. "$(dirname "$0")/helpers.sh"
 
 stored=$(dirname "$0")/../src/stored
 test -s "$stored/list.txt"
 while read -r difference original digest; do
   "$PROGRAM" unpack "$stored/$original" "$stored/$difference" -o finished.ppm
-  echo "$digest  finished.ppm" | sha256sum -c --quiet || { echo "from $difference"; exit 1; }
+  echo "$digest  finished.ppm" | sha256sum -c --quiet || fault "from $difference"
 done < "$stored/list.txt"
 
 while read -r _ name; do
