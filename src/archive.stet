@@ -1,7 +1,7 @@
 // Keeps the versions of a sitting in one file, and gets them back from it.
 import xxh
 import ./bases
-import ./catalog { Catalog, Entry, Parsed }
+import ./catalog { Catalog, Entry }
 import ./chains
 import ./container
 import ./difference
@@ -11,19 +11,20 @@ import ./picture
 // A finished picture's file, and the name that it's kept under.
 pub data Version { name: List<u8>, file: List<u8> }
 
-// Why an input can't be used.
-pub type Refusal =
+// Why some versions can't be archived.
+pub type WriteRefusal =
   | bad_original(picture.Problem)
   | bad_version(name: List<u8>, picture.Problem)
   | bad_name(List<u8>)
   | repeated_name(List<u8>)
-  | unknown_name(List<u8>)
-  | not_an_archive
-  | damaged
-  | wrong_original
+
+// Why an archive doesn't give what's asked for.
+pub type ReadRefusal = bad_archive(catalog.Problem) | wrong_original | unknown_name(List<u8>)
+
+const damaged = ReadRefusal.bad_archive(:damaged)
 
 // Returns the archive's file.
-pub fn make(original_file: [u8], take versions: List<Version>) -> List<u8> fails Refusal {
+pub fn make(original_file: [u8], take versions: List<Version>) -> List<u8> fails WriteRefusal {
   require versions.size > 0
 
   // This holds because of the check below, and not because the coder is proved.
@@ -40,7 +41,8 @@ pub fn make(original_file: [u8], take versions: List<Version>) -> List<u8> fails
 }
 
 // Returns the file that `make` gives for an archive's versions and these together.
-pub fn add(original_file: [u8], file: [u8], take later: List<Version>) -> List<u8> fails Refusal {
+pub fn add(original_file: [u8], file: [u8], take later: List<Version>) -> List<u8>
+    fails ReadRefusal | WriteRefusal {
   claim if succeeds {
     is_permutation(unpack(original_file, result), unpack(original_file, file) + later)
   }
@@ -51,7 +53,7 @@ pub fn add(original_file: [u8], file: [u8], take later: List<Version>) -> List<u
 }
 
 // The versions are in the order of their names.
-fn encode(original_file: [u8], versions: [Version]) -> List<u8> fails Refusal {
+fn encode(original_file: [u8], versions: [Version]) -> List<u8> fails WriteRefusal {
   // It's never larger than the versions' own differences, plus their names and 64 bytes for each.
   claim if succeeds and versions.size > 0 {
     result.size <= versions.sum(
@@ -92,7 +94,7 @@ proof fn within_allowances(entries: [Entry], allowances: [Int]) {
 }
 
 // Rebuilds every version once, and returns them in the order of their names.
-pub fn unpack(original_file: [u8], file: [u8]) -> List<Version> fails Refusal {
+pub fn unpack(original_file: [u8], file: [u8]) -> List<Version> fails ReadRefusal {
   claim if succeeds {
     is_intact(file) and file.le64(4) == xxh.xxh64(original_file, 0)
   }
@@ -105,7 +107,7 @@ pub fn unpack(original_file: [u8], file: [u8]) -> List<Version> fails Refusal {
   }
 
   stored = open(original_file, file)
-  order = chains.bases_first(stored.bases()) else fail :damaged
+  order = chains.bases_first(stored.bases()) else fail damaged
   var versions = stored.entries.map(entry => Version { name: entry.name, file: [] })
   for at in order {
     entry = stored.entries[at]
@@ -117,7 +119,7 @@ pub fn unpack(original_file: [u8], file: [u8]) -> List<Version> fails Refusal {
 }
 
 // Rebuilds one version and its chain, and returns the version's file.
-pub fn extract(original_file: [u8], file: [u8], name: [u8]) -> List<u8> fails Refusal {
+pub fn extract(original_file: [u8], file: [u8], name: [u8]) -> List<u8> fails ReadRefusal {
   claim if succeeds {
     is_intact(file) and file.le64(4) == xxh.xxh64(original_file, 0)
   }
@@ -130,7 +132,7 @@ pub fn extract(original_file: [u8], file: [u8], name: [u8]) -> List<u8> fails Re
 
   stored = open(original_file, file)
   wanted = stored.entries.find_where(entry => entry.name == name) else fail :unknown_name(name)
-  chain = chains.leading_to(stored.bases(), wanted) else fail :damaged
+  chain = chains.leading_to(stored.bases(), wanted) else fail damaged
   var rebuilt = List<u8>()
   for step, at in chain {
     invariant step == 0 or has_checksum_of(stored.entries[chain[step - 1]], rebuilt)
@@ -141,10 +143,10 @@ pub fn extract(original_file: [u8], file: [u8], name: [u8]) -> List<u8> fails Re
   rebuilt
 }
 
-pub fn list(file: [u8]) -> Text fails Refusal {
+pub fn list(file: [u8]) -> Text fails catalog.Problem {
   claim if succeeds { is_intact(file) }
 
-  listing.as_text(parse(file), file.size)
+  listing.as_text(catalog.parse(file), file.size)
 }
 
 spec fn is_intact(file: [u8]) -> Bool {
@@ -156,24 +158,15 @@ spec fn has_checksum_of(entry: Entry, finished_file: [u8]) -> Bool {
 }
 
 // The original is known to be the right one, so any failure is the archive's.
-fn rebuild(base_file: [u8], entry: Entry) -> List<u8> fails Refusal {
+fn rebuild(base_file: [u8], entry: Entry) -> List<u8> fails ReadRefusal {
   claim if succeeds { has_checksum_of(entry, result) }
 
-  unpacked = difference.unpack(base_file, entry.difference) catch _ { fail :damaged }
+  unpacked = difference.unpack(base_file, entry.difference) catch _ { fail damaged }
   unpacked.finished_file
 }
 
-fn open(original_file: [u8], file: [u8]) -> Catalog fails Refusal {
-  stored = parse(file).catalog
+fn open(original_file: [u8], file: [u8]) -> Catalog fails ReadRefusal {
+  stored = (catalog.parse(file) catch problem { fail :bad_archive(problem) }).catalog
   if container.checksum(original_file) != stored.original_checksum { fail :wrong_original }
   stored
-}
-
-fn parse(file: [u8]) -> Parsed fails Refusal {
-  catalog.parse(file) catch problem {
-    fail match problem {
-      :not_an_archive => Refusal.not_an_archive
-      :damaged => Refusal.damaged
-    }
-  }
 }

@@ -44,8 +44,8 @@ test "the refusal says what's at fault" {
   file = make(good, [a])
   expect extract(good, file, "b") fails :unknown_name(['b'])
   expect extract("GIF89a", file, "b") fails :wrong_original
-  expect extract("GIF89a", file[..40], "b") fails :damaged
-  expect extract(good, difference.pack(good, good).file, "a") fails :not_an_archive
+  expect extract("GIF89a", file[..40], "b") fails :bad_archive(:damaged)
+  expect extract(good, difference.pack(good, good).file, "a") fails :bad_archive(:not_an_archive)
 }
 
 test "extract rebuilds only its chain, and unpack rebuilds everything" {
@@ -60,8 +60,8 @@ test "extract rebuilds only its chain, and unpack rebuilds everything" {
   original_checksum = container.checksum(files[0])
   forged = Catalog { original_checksum, entries }.to_file()
   expect extract(files[0], forged, "a") == files[3]
-  expect extract(files[0], forged, "wrong base") fails :damaged
-  expect unpack(files[0], forged) fails :damaged
+  expect extract(files[0], forged, "wrong base") fails :bad_archive(:damaged)
+  expect unpack(files[0], forged) fails :bad_archive(:damaged)
 
   honest = Catalog { original_checksum, entries: entries[..3] }.to_file()
   expect unpack(files[0], honest)

@@ -3,9 +3,12 @@ import cli
 import file_details
 import io
 import system
-import ./archive { Version }
+import ./archive { ReadRefusal, Version, WriteRefusal }
 import ./byte_map
-import ./difference { Refusal, Unpacked }
+import ./command/disk
+import ./command/explain
+import ./command/stop { Stop }
+import ./difference { Unpacked }
 import ./ledger { Ledger }
 import ./picture
 
@@ -50,14 +53,6 @@ Unpack is cli.Cli { out as "-o --out" }
 Mapping is cli.Cli { out as "-o --out" }
 Archive is cli.Cli { out as "-o --out" }
 Restore is cli.Cli { out as "-o --out FOLDER" }
-
-// Why a run ended early.
-type Stop { exit_code: u8, message: Text }
-  claim @exit_code != 0
-
-const refused: u8 = 1
-const cannot_start: u8 = 2
-const output_lost: u8 = 3
 
 // Files change only through `io.save`, which replaces all of a file or none of it.
 claim never uses files except [files.read, io.save]
@@ -132,7 +127,7 @@ spec fn was_read(input: cli.File, bytes: [u8]) -> Bool {
 
 spec fn were_read(inputs: [cli.File], versions: [Version]) -> Bool {
   versions.size == inputs.size and every at, input in inputs {
-    versions[at].name == name_of(input) and was_read(input, versions[at].file)
+    versions[at].name == disk.name_of(input) and was_read(input, versions[at].file)
   }
 }
 
@@ -163,8 +158,8 @@ fn main() -> u8 {
   }
 
   command = cli.read<Command>("retouch") catch e { return cli.report(e) }
-  run(command) catch stop {
-    return io.report(stop.exit_code, "retouch: {system.unquoted_line(stop.message)}")
+  run(command) catch reason {
+    return io.report(reason.exit_code, "retouch: {system.unquoted_line(reason.message)}")
   }
 
   0
@@ -219,7 +214,7 @@ fn pack(original: cli.File, finished: cli.File, options: Pack) fails Stop {
   keep_off_map(options.out)
   (original_file, finished_file) = (load(original), load(finished))
   packed = difference.pack(original_file, finished_file) catch refusal {
-    fail explain(refusal, original, finished)
+    fail explain.difference_refusal(refusal, original, finished)
   }
 
   save(options.out.path(), packed.file)
@@ -255,22 +250,8 @@ fn map(original: cli.File, packed: cli.File, options: Mapping) fails Stop {
 fn rebuild(original: cli.File, packed: cli.File) -> Unpacked fails Stop {
   (original_file, packed_file) = (load(original), load(packed))
   difference.unpack(original_file, packed_file) catch refusal {
-    fail explain(refusal, original, packed)
+    fail explain.difference_refusal(refusal, original, packed)
   }
-}
-
-// `other` is the input that isn't the original.
-fn explain(refusal: Refusal, original: cli.File, other: cli.File) -> Stop {
-  (first, second) = (original.text(), other.text())
-  message = match refusal {
-    :bad_original(problem) => "{first}: {problem.message}"
-    :bad_finished(problem) => "{second}: {problem.message}"
-    :not_a_difference => "{second}: it isn't a difference file"
-    :damaged => "{second}: the difference file is damaged"
-    :wrong_original => "{first}: wrong checksum: this isn't the original of {second}"
-  }
-
-  Stop { exit_code: refused, message }
 }
 
 fn make_archive(original: cli.File, finished: Files, options: Archive) fails Stop {
@@ -279,7 +260,7 @@ fn make_archive(original: cli.File, finished: Files, options: Archive) fails Sto
   keep_off_existing(options.out)
   (original_file, versions) = (load(original), load_versions(finished))
   made = archive.make(original_file, versions) catch refusal {
-    fail explain_archive(refusal, original.text(), options.out.text(), finished)
+    fail explain.write_refusal(refusal, original, finished)
   }
 
   save_archive(options, made)
@@ -290,8 +271,11 @@ fn add(original: cli.File, kept: cli.File, finished: Files, options: Archive) fa
   keep_apart(options.out, finished)
   keep_off_existing(options.out)
   (original_file, kept_file, versions) = (load(original), load(kept), load_versions(finished))
-  made = archive.add(original_file, kept_file, versions) catch refusal {
-    fail explain_archive(refusal, original.text(), kept.text(), finished)
+  made = archive.add(original_file, kept_file, versions) catch e {
+    fail match e {
+      ReadRefusal(refusal) => explain.read_refusal(refusal, original, kept)
+      WriteRefusal(refusal) => explain.write_refusal(refusal, original, finished)
+    }
   }
 
   save_archive(options, made)
@@ -307,7 +291,7 @@ fn extract(original: cli.File, kept: cli.File, name: Str, options: Unpack) fails
   keep_apart(options.out, [original, kept])
   (original_file, kept_file) = (load(original), load(kept))
   rebuilt = archive.extract(original_file, kept_file, system.raw_name_bytes(name)) catch refusal {
-    fail explain_archive(refusal, original.text(), kept.text(), [])
+    fail explain.read_refusal(refusal, original, kept)
   }
 
   save(options.out.path(), rebuilt)
@@ -317,13 +301,13 @@ fn restore(original: cli.File, kept: cli.File, options: Restore) fails Stop {
   for input in [original, kept] { keep_in_reach(input) }
   versions = rebuild_all(original, kept)
   folder = options.out.path()
-  found = stat(folder) else fail cannot_write(io.error(folder, :missing))
-  if found.kind != :folder { fail cannot_write(io.error(folder, :not_folder)) }
+  found = stat(folder) else fail stop.cannot_write(io.error(folder, :missing))
+  if found.kind != :folder { fail stop.cannot_write(io.error(folder, :not_folder)) }
 
   // A clash with an input stops it before anything is saved. Other trouble waits for its turn.
   for version in versions {
-    _ = output_for(version, folder, [original, kept]) catch stop {
-      if stop.exit_code != output_lost { fail stop }
+    _ = output_for(version, folder, [original, kept]) catch reason {
+      if reason.exit_code != 3 { fail reason }
     }
   }
 
@@ -335,7 +319,7 @@ fn restore(original: cli.File, kept: cli.File, options: Restore) fails Stop {
     path = output_for(version, folder, [original, kept])
     keep_off_saved(path, saved)
     save(path, version.file)
-    saved.push((path, stat(path) else fail cannot_write(io.error(path, :missing))))
+    saved.push((path, stat(path) else fail stop.cannot_write(io.error(path, :missing))))
   }
 
   // A later save can still undo an earlier one, as when it takes that for its own temporary file.
@@ -355,15 +339,15 @@ fn keep_in_reach(input: cli.File) fails Stop {
       message += ". If you named it through a symbolic link, give its real path"
     }
 
-    fail Stop { exit_code: cannot_start, message }
+    fail stop.cannot_start(message)
   }
 }
 
 // Stops at a symbolic link, since saving through it would change another file.
 fn keep_off_link(path: Path) fails Stop {
-  there = file_details.metadata(path, follow: false) catch e { fail cannot_write(e) }
+  there = file_details.metadata(path, follow: false) catch e { fail stop.cannot_write(e) }
   if there?.kind == :link {
-    fail Stop { exit_code: output_lost, message: "{path.display()}: it's a symbolic link" }
+    fail stop.output_lost("{path.display()}: it's a symbolic link")
   }
 }
 
@@ -375,7 +359,7 @@ fn keep_off_saved(path: Path, saved: [(Path, io.Stat)]) fails Stop {
     // It looks again, since another run may have replaced that file and freed its identity.
     if as_saved.is_same_file(there) and stat(earlier) == there {
       message = "{path.display()}: this disk takes its name for another version's"
-      fail Stop { exit_code: output_lost, message }
+      fail stop.output_lost(message)
     }
   }
 }
@@ -383,21 +367,21 @@ fn keep_off_saved(path: Path, saved: [(Path, io.Stat)]) fails Stop {
 fn read_back(path: Path, expected: [u8]) fails Stop {
   claim if succeeds { io.read(path) returned expected }
 
-  found = io.read(path) catch e { fail cannot_write(e) }
-  if found != expected { fail cannot_write(io.error(path, :changed)) }
+  found = io.read(path) catch e { fail stop.cannot_write(e) }
+  if found != expected { fail stop.cannot_write(io.error(path, :changed)) }
 }
 
 // Returns where the version is to be saved, or stops if that would replace one of the inputs.
 fn output_for(version: Version, folder: Path, inputs: [cli.File]) -> Path fails Stop {
   name = system.decode_file_name(version.name)
   path = folder.inside(name) else {  // It's `.` or `..`, which only a forged archive has.
-    fail Stop { exit_code: output_lost, message: "{name}: a file can't have this name" }
+    fail stop.output_lost("{name}: a file can't have this name")
   }
 
   for input in inputs {
-    is_input = io.is_same_file(path, input.path()) catch e { fail cannot_write(e) }
+    is_input = io.is_same_file(path, input.path()) catch e { fail stop.cannot_write(e) }
     if is_input {
-      fail Stop { exit_code: cannot_start, message: "{path.display()}: it's one of the inputs" }
+      fail stop.cannot_start("{path.display()}: it's one of the inputs")
     }
   }
 
@@ -412,16 +396,13 @@ fn verify(original: cli.File, kept: cli.File) fails Stop {
 fn rebuild_all(original: cli.File, kept: cli.File) -> List<Version> fails Stop {
   (original_file, kept_file) = (load(original), load(kept))
   archive.unpack(original_file, kept_file) catch refusal {
-    fail explain_archive(refusal, original.text(), kept.text(), [])
+    fail explain.read_refusal(refusal, original, kept)
   }
 }
 
 fn list(kept: cli.File) fails Stop {
   kept_file = load(kept)
-  text = archive.list(kept_file) catch refusal {
-    fail explain_archive(refusal, "", kept.text(), [])
-  }
-
+  text = archive.list(kept_file) catch problem { fail explain.bad_archive(problem, kept) }
   print("the list", text)
 }
 
@@ -430,44 +411,10 @@ fn load_versions(finished: [cli.File]) -> List<Version> fails Stop {
 
   var versions = List<Version>()
   for input in finished {
-    versions.push(Version { name: name_of(input), file: load(input) })
+    versions.push(Version { name: disk.name_of(input), file: load(input) })
   }
 
   versions
-}
-
-// Returns the last part of the path, as it was typed.
-fn name_of(input: cli.File) -> List<u8> {
-  (first, last) = input.text().cut_last('/')
-  system.raw_name_bytes(last else first)
-}
-
-// `kept` is the archive's path. A version is called by its path, if the command line gives one.
-fn explain_archive(
-  refusal: archive.Refusal,
-  original: Str,
-  kept: Str,
-  finished: [cli.File],
-) -> Stop {
-  message = match refusal {
-    :bad_original(problem) => "{original}: {problem.message}"
-    :bad_version(name, problem) => "{path_of(name, finished)}: {problem.message}"
-    :bad_name(name) => "{path_of(name, finished)}: its name has a control character or isn't UTF-8"
-    :repeated_name(name) => "{system.decode_file_name(name)}: two versions have this name"
-    :unknown_name(name) => "{system.decode_file_name(name)}: {kept} has no version of this name"
-    :not_an_archive => "{kept}: it isn't an archive"
-    :damaged => "{kept}: the archive is damaged"
-    :wrong_original => "{original}: wrong checksum: this isn't the original of {kept}"
-  }
-
-  Stop { exit_code: refused, message }
-}
-
-fn path_of(name: [u8], finished: [cli.File]) -> Text {
-  input =
-    finished.first_where(given => name_of(given) == name) else return system.decode_file_name(name)
-
-  input.text()
 }
 
 // Stops if saving the output would replace one of the inputs, under any name.
@@ -476,7 +423,7 @@ fn keep_apart(output: cli.File, inputs: [cli.File]) fails Stop {
 
   for input in inputs {
     if is_same_file(output.path(), input.path()) {
-      fail Stop { exit_code: cannot_start, message: "{output.text()}: it's one of the inputs" }
+      fail stop.cannot_start("{output.text()}: it's one of the inputs")
     }
   }
 }
@@ -484,37 +431,31 @@ fn keep_apart(output: cli.File, inputs: [cli.File]) fails Stop {
 // Stops if the output leads to a file that has anything in it.
 fn keep_off_existing(output: cli.File) fails Stop {
   if stat(output.path()) is some(there) and there.kind == :file and there.size > 0 {
-    fail Stop { exit_code: cannot_start, message: "{output.text()}: it already exists" }
+    fail stop.cannot_start("{output.text()}: it already exists")
   }
 }
 
 // Stops if the output is standard output, where the map would be printed after it and spoil it.
 fn keep_off_map(output: cli.File) fails Stop {
   if is_same_file(output.path(), "/dev/stdout") {
-    fail Stop { exit_code: cannot_start, message: "{output.text()}: the map is printed there" }
+    fail stop.cannot_start("{output.text()}: the map is printed there")
   }
 }
 
 fn is_same_file(first: Path, second: Path) -> Bool fails Stop {
-  io.is_same_file(first, second) catch e {
-    fail Stop { exit_code: cannot_start, message: e.unquoted() }
-  }
+  io.is_same_file(first, second) catch e { fail stop.cannot_start(e.unquoted()) }
 }
 
 fn stat(output: Path) -> io.Stat? fails Stop {
-  io.stat(output) catch e { fail cannot_write(e) }
+  io.stat(output) catch e { fail stop.cannot_write(e) }
 }
 
 fn load(input: cli.File) -> List<u8> fails Stop {
-  io.read(input.path()) catch e { fail Stop { exit_code: cannot_start, message: e.unquoted() } }
+  io.read(input.path()) catch e { fail stop.cannot_start(e.unquoted()) }
 }
 
 fn save(path: Path, bytes: [u8]) fails Stop {
-  io.save(path, bytes) catch e { fail cannot_write(e) }
-}
-
-fn cannot_write(error: io.Error) -> Stop {
-  Stop { exit_code: output_lost, message: error.unquoted() }
+  io.save(path, bytes) catch e { fail stop.cannot_write(e) }
 }
 
 fn print_map(ledger: Ledger) fails Stop {
@@ -523,6 +464,6 @@ fn print_map(ledger: Ledger) fails Stop {
 
 fn print(what: Str, text: Str) fails Stop {
   io.write_stdout(text) catch e {
-    fail Stop { exit_code: output_lost, message: "{what} wasn't printed: {e.unquoted()}" }
+    fail stop.output_lost("{what} wasn't printed: {e.unquoted()}")
   }
 }
