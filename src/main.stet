@@ -1,12 +1,14 @@
-// The command line. This is the only module that reads or writes files.
+// The command line, what's claimed of it, and each command's steps. Only this module and those in
+// command/ read or write files.
 import cli
-import file_details
 import io
 import system
 import ./archive { ReadRefusal, Version, WriteRefusal }
 import ./byte_map
-import ./command/disk
+import ./command/disk { load, load_versions, print, save, was_read, were_read }
 import ./command/explain
+import ./command/folder { is_named_for, were_read_back }
+import ./command/refuse { is_apart, is_output }
 import ./command/stop { Stop }
 import ./difference { Unpacked }
 import ./ledger { Ledger }
@@ -103,7 +105,7 @@ claim before io.save(path, bytes, _) {
       :restore(original, kept, options) => is_apart(path, [original, kept])
         and any archive.unpack(first, second) returned versions {
           was_read(original, first) and was_read(kept, second) and any version in versions {
-            is_named_for(path, options.out, version) and bytes == version.file
+            is_named_for(path, options.out.path(), version) and bytes == version.file
           }
         }
       :verify(_, _) | :list(_) => false
@@ -117,36 +119,6 @@ claim before io.save(path, _, _) {
     if command is :archive(_, _, _) | :add(_, _, _, _) {
       last io.stat(path) returned found
         and if found is some(there) and there.kind == :file { there.size <= 0 }
-    }
-  }
-}
-
-spec fn was_read(input: cli.File, bytes: [u8]) -> Bool {
-  any io.read(path, _) returned contents { path == input.path() and contents == bytes }
-}
-
-spec fn were_read(inputs: [cli.File], versions: [Version]) -> Bool {
-  versions.size == inputs.size and every at, input in inputs {
-    versions[at].name == disk.name_of(input) and was_read(input, versions[at].file)
-  }
-}
-
-spec fn is_output(path: Path, out: cli.File, inputs: [cli.File]) -> Bool {
-  path == out.path() and is_apart(path, inputs)
-}
-
-spec fn is_apart(path: Path, inputs: [cli.File]) -> Bool {
-  every input in inputs { io.is_same_file(path, input.path()) returned false }
-}
-
-spec fn is_named_for(path: Path, folder: cli.File, version: Version) -> Bool {
-  folder.path().inside(system.decode_file_name(version.name)) == path
-}
-
-spec fn were_read_back(folder: cli.File, versions: [Version]) -> Bool {
-  every version in versions {
-    any read_back(path, bytes) returned _ {
-      is_named_for(path, folder, version) and bytes == version.file
     }
   }
 }
@@ -182,12 +154,14 @@ fn run(command: Command) fails Stop {
   // For `restore`, it means that each of those versions was then read back from the folder.
   claim if succeeds and command is :restore(original, kept, options) {
     any archive.unpack(first, second) returned versions {
-      was_read(original, first) and was_read(kept, second) and were_read_back(options.out, versions)
+      was_read(original, first)
+        and was_read(kept, second)
+        and were_read_back(options.out.path(), versions)
     }
   }
 
   // Nothing is saved after that.
-  claim before io.save(_, _, _) { read_back never called }
+  claim before io.save(_, _, _) { folder.read_back never called }
 
   match command {
     :pack(original, finished, options) => pack(original, finished, options)
@@ -210,8 +184,8 @@ fn pack(original: cli.File, finished: cli.File, options: Pack) fails Stop {
     }
   }
 
-  keep_apart(options.out, [original, finished])
-  keep_off_map(options.out)
+  refuse.input_as_output(options.out, [original, finished])
+  refuse.standard_output(options.out)
   (original_file, finished_file) = (load(original), load(finished))
   packed = difference.pack(original_file, finished_file) catch refusal {
     fail explain.difference_refusal(refusal, original, finished)
@@ -222,7 +196,7 @@ fn pack(original: cli.File, finished: cli.File, options: Pack) fails Stop {
 }
 
 fn unpack(original: cli.File, packed: cli.File, options: Unpack) fails Stop {
-  keep_apart(options.out, [original, packed])
+  refuse.input_as_output(options.out, [original, packed])
   save(options.out.path(), rebuild(original, packed).finished_file)
 }
 
@@ -235,8 +209,8 @@ fn map(original: cli.File, packed: cli.File, options: Mapping) fails Stop {
 
   unpacked = rebuild(original, packed)
   if options.out is some(out) {
-    keep_apart(out, [original, packed])
-    keep_off_map(out)
+    refuse.input_as_output(out, [original, packed])
+    refuse.standard_output(out)
     finished = picture.parse(unpacked.finished_file) catch _ {
       panic("an unpacked file is a picture")
     }
@@ -255,9 +229,9 @@ fn rebuild(original: cli.File, packed: cli.File) -> Unpacked fails Stop {
 }
 
 fn make_archive(original: cli.File, finished: Files, options: Archive) fails Stop {
-  keep_apart(options.out, [original])
-  keep_apart(options.out, finished)
-  keep_off_existing(options.out)
+  refuse.input_as_output(options.out, [original])
+  refuse.input_as_output(options.out, finished)
+  refuse.nonempty_output(options.out)
   (original_file, versions) = (load(original), load_versions(finished))
   made = archive.make(original_file, versions) catch refusal {
     fail explain.write_refusal(refusal, original, finished)
@@ -267,9 +241,9 @@ fn make_archive(original: cli.File, finished: Files, options: Archive) fails Sto
 }
 
 fn add(original: cli.File, kept: cli.File, finished: Files, options: Archive) fails Stop {
-  keep_apart(options.out, [original, kept])
-  keep_apart(options.out, finished)
-  keep_off_existing(options.out)
+  refuse.input_as_output(options.out, [original, kept])
+  refuse.input_as_output(options.out, finished)
+  refuse.nonempty_output(options.out)
   (original_file, kept_file, versions) = (load(original), load(kept), load_versions(finished))
   made = archive.add(original_file, kept_file, versions) catch e {
     fail match e {
@@ -283,12 +257,12 @@ fn add(original: cli.File, kept: cli.File, finished: Files, options: Archive) fa
 
 // Archiving can take minutes, so this looks again, in case another run has taken the name.
 fn save_archive(options: Archive, bytes: [u8]) fails Stop {
-  keep_off_existing(options.out)
+  refuse.nonempty_output(options.out)
   save(options.out.path(), bytes)
 }
 
 fn extract(original: cli.File, kept: cli.File, name: Str, options: Unpack) fails Stop {
-  keep_apart(options.out, [original, kept])
+  refuse.input_as_output(options.out, [original, kept])
   (original_file, kept_file) = (load(original), load(kept))
   rebuilt = archive.extract(original_file, kept_file, system.raw_name_bytes(name)) catch refusal {
     fail explain.read_refusal(refusal, original, kept)
@@ -298,94 +272,8 @@ fn extract(original: cli.File, kept: cli.File, name: Str, options: Unpack) fails
 }
 
 fn restore(original: cli.File, kept: cli.File, options: Restore) fails Stop {
-  for input in [original, kept] { keep_in_reach(input) }
-  versions = rebuild_all(original, kept)
-  folder = options.out.path()
-  found = stat(folder) else fail stop.cannot_write(io.error(folder, :missing))
-  if found.kind != :folder { fail stop.cannot_write(io.error(folder, :not_folder)) }
-
-  // A clash with an input stops it before anything is saved. Other trouble waits for its turn.
-  for version in versions {
-    _ = output_for(version, folder, [original, kept]) catch reason {
-      if reason.exit_code != 3 { fail reason }
-    }
-  }
-
-  var saved = List<(Path, io.Stat)>()
-  for at, version in versions {
-    invariant at == 0 or io.save returned _
-
-    keep_off_link(output_for(version, folder, []))
-    path = output_for(version, folder, [original, kept])
-    keep_off_saved(path, saved)
-    save(path, version.file)
-    saved.push((path, stat(path) else fail stop.cannot_write(io.error(path, :missing))))
-  }
-
-  // A later save can still undo an earlier one, as when it takes that for its own temporary file.
-  for at, version in versions {
-    invariant were_read_back(options.out, versions[..at])
-
-    read_back(output_for(version, folder, []), version.file)
-  }
-}
-
-// The limits in package.stet let no link lead out of the folder that's being restored to. They deny
-// even a look at such an input, as a folder that you may not enter does.
-fn keep_in_reach(input: cli.File) fails Stop {
-  _ = io.stat(input.path()) catch e {
-    var message = e.unquoted()
-    if e.reason is :denied {
-      message += ". If you named it through a symbolic link, give its real path"
-    }
-
-    fail stop.cannot_start(message)
-  }
-}
-
-// Stops at a symbolic link, since saving through it would change another file.
-fn keep_off_link(path: Path) fails Stop {
-  there = file_details.metadata(path, follow: false) catch e { fail stop.cannot_write(e) }
-  if there?.kind == :link {
-    fail stop.output_lost("{path.display()}: it's a symbolic link")
-  }
-}
-
-// Stops if the path leads to a version that's just been saved, as `a` can to `A` on a Mac or a
-// card.
-fn keep_off_saved(path: Path, saved: [(Path, io.Stat)]) fails Stop {
-  there = stat(path) else return
-  for (earlier, as_saved) in saved {
-    // It looks again, since another run may have replaced that file and freed its identity.
-    if as_saved.is_same_file(there) and stat(earlier) == there {
-      message = "{path.display()}: this disk takes its name for another version's"
-      fail stop.output_lost(message)
-    }
-  }
-}
-
-fn read_back(path: Path, expected: [u8]) fails Stop {
-  claim if succeeds { io.read(path) returned expected }
-
-  found = io.read(path) catch e { fail stop.cannot_write(e) }
-  if found != expected { fail stop.cannot_write(io.error(path, :changed)) }
-}
-
-// Returns where the version is to be saved, or stops if that would replace one of the inputs.
-fn output_for(version: Version, folder: Path, inputs: [cli.File]) -> Path fails Stop {
-  name = system.decode_file_name(version.name)
-  path = folder.inside(name) else {  // It's `.` or `..`, which only a forged archive has.
-    fail stop.output_lost("{name}: a file can't have this name")
-  }
-
-  for input in inputs {
-    is_input = io.is_same_file(path, input.path()) catch e { fail stop.cannot_write(e) }
-    if is_input {
-      fail stop.cannot_start("{path.display()}: it's one of the inputs")
-    }
-  }
-
-  path
+  for input in [original, kept] { refuse.unreachable_input(input) }
+  folder.fill(options.out.path(), rebuild_all(original, kept), [original, kept])
 }
 
 fn verify(original: cli.File, kept: cli.File) fails Stop {
@@ -406,64 +294,6 @@ fn list(kept: cli.File) fails Stop {
   print("the list", text)
 }
 
-fn load_versions(finished: [cli.File]) -> List<Version> fails Stop {
-  claim if succeeds { were_read(finished, result) }
-
-  var versions = List<Version>()
-  for input in finished {
-    versions.push(Version { name: disk.name_of(input), file: load(input) })
-  }
-
-  versions
-}
-
-// Stops if saving the output would replace one of the inputs, under any name.
-fn keep_apart(output: cli.File, inputs: [cli.File]) fails Stop {
-  claim if succeeds { is_output(output.path(), output, inputs) }
-
-  for input in inputs {
-    if is_same_file(output.path(), input.path()) {
-      fail stop.cannot_start("{output.text()}: it's one of the inputs")
-    }
-  }
-}
-
-// Stops if the output leads to a file that has anything in it.
-fn keep_off_existing(output: cli.File) fails Stop {
-  if stat(output.path()) is some(there) and there.kind == :file and there.size > 0 {
-    fail stop.cannot_start("{output.text()}: it already exists")
-  }
-}
-
-// Stops if the output is standard output, where the map would be printed after it and spoil it.
-fn keep_off_map(output: cli.File) fails Stop {
-  if is_same_file(output.path(), "/dev/stdout") {
-    fail stop.cannot_start("{output.text()}: the map is printed there")
-  }
-}
-
-fn is_same_file(first: Path, second: Path) -> Bool fails Stop {
-  io.is_same_file(first, second) catch e { fail stop.cannot_start(e.unquoted()) }
-}
-
-fn stat(output: Path) -> io.Stat? fails Stop {
-  io.stat(output) catch e { fail stop.cannot_write(e) }
-}
-
-fn load(input: cli.File) -> List<u8> fails Stop {
-  io.read(input.path()) catch e { fail stop.cannot_start(e.unquoted()) }
-}
-
-fn save(path: Path, bytes: [u8]) fails Stop {
-  io.save(path, bytes) catch e { fail stop.cannot_write(e) }
-}
-
 fn print_map(ledger: Ledger) fails Stop {
   print("the map", "{ledger.summary()}\n{byte_map.as_text(ledger)}")
-}
-
-fn print(what: Str, text: Str) fails Stop {
-  io.write_stdout(text) catch e {
-    fail stop.output_lost("{what} wasn't printed: {e.unquoted()}")
-  }
 }
