@@ -9,8 +9,7 @@
 // decides, and unless it plainly bears out the first proposal, it's searched for too.
 import parallel
 import ./crop { Crop }
-import ./grain { Area }
-import ./mono { Masks, Mono }
+import ./mono { Area, Masks, Mono }
 import ./picture { Picture, Side }
 
 // The finished picture is halved for as long as its shorter side stays this long.
@@ -82,7 +81,7 @@ fn agreement(original: Mono, crop: Crop, finished: Mono) -> Agreement {
   for (top, bottom) in patches(finished.picture.height) {
     for (left, right) in patches(finished.picture.width) {
       area = Area { left, top, right: right + 1, bottom: bottom + 1 }
-      votes = grain.compare(original, crop, finished, area)
+      votes = mono.compare_grain(original, crop, finished, area)
       squares = (right - left) * (bottom - top)
       found.score += votes.lead * votes.lead - votes.count
       found.most += squares * squares - squares
@@ -120,12 +119,12 @@ fn best_few(take matches: List<Match>) -> List<Match> {
 
 // Grain is searched for at full size. So the more positions there are, the fewer probes it uses, to
 // keep near this many votes, which take about a tenth of a second.
-const grain_votes = 10_000_000_000
+const vote_budget = 10_000_000_000
 
 fn grain_matches(original: Mono, finished: Mono) -> List<Match> {
   (width, height) = (finished.picture.width, finished.picture.height)
   positions = (original.picture.width - width + 1) * (original.picture.height - height + 1)
-  probes = grain_probes(finished, (grain_votes / positions).isqrt().clamp(grid / 2, 2 * grid))
+  probes = grain_probes(finished, (vote_budget / positions).isqrt().clamp(grid / 2, 2 * grid))
   search_everywhere(Plane.grain_signs(original), width, height, probes, :grain)
 }
 
@@ -181,7 +180,7 @@ simd fn fill_grain_signs(upper: [u8], lower: [u8], masks: Masks, edit row: [u8])
   require upper.size == 3 * row.size, lower.size == upper.size
 
   for x in 0..row.size - 1 {
-    row[x] = u8.wrap(grain.between(upper, lower, x, masks).clamp(-1, 1))
+    row[x] = u8.wrap(mono.grain_between(upper, lower, x, masks).clamp(-1, 1))
   }
 }
 
@@ -249,7 +248,7 @@ fn grain_probes(view: Mono, count: Size) -> List<Probe> {
       var specks = List<(Int, Probe)>()
       for y in top..bottom {
         for x in left..right {
-          amount = Int(grain.at(view, x, y))
+          amount = Int(view.grain_at(x, y))
           if amount != 0 {
             specks.push((amount.abs(), Probe { x, y, sign: amount.sign() }))
           }

@@ -2,7 +2,8 @@
 //
 // In a duotone, one channel may fall as another rises, so that their sum is flat. Such a channel is
 // inverted before they're added. The result may be a negative.
-import ./grain { Votes }
+import ./crop { Crop }
+import ./grain { Shade, Votes }
 import ./picture { Picture }
 
 // A channel has 255 if it's inverted, and otherwise 0.
@@ -17,9 +18,42 @@ pub fn Mono.of(picture: Picture) -> Mono {
 }
 
 // The brightness of a row's pixel, in quarters of a sample value.
-pub inline fn brightness(row: [u8], x: Size, masks: Masks) -> i16 {
+pub inline fn brightness(row: [u8], x: Size, masks: Masks) -> Shade {
   (red, green, blue) = (row[3 * x] ^ masks[0], row[3 * x + 1] ^ masks[1], row[3 * x + 2] ^ masks[2])
   i16(red) + 2 * i16(green) + i16(blue)
+}
+
+// The grain of the square whose top left pixel is at x in the upper row.
+pub inline fn grain_between(upper: [u8], lower: [u8], x: Size, masks: Masks) -> i16 {
+  grain.of_square(
+    brightness(upper, x, masks),
+    brightness(upper, x + 1, masks),
+    brightness(lower, x, masks),
+    brightness(lower, x + 1, masks),
+  )
+}
+
+pub fn Mono.grain_at(self, x: Int, y: Int) -> i16 {
+  grain_between(@picture.span(x, y, 2), @picture.span(x, y + 1, 2), 0, @masks)
+}
+
+// Some of the finished picture's pixels. The right and the bottom are just past them.
+pub data Area { left: Size, top: Size, right: Size, bottom: Size }
+
+pub fn compare_grain(original: Mono, crop: Crop, finished: Mono, area: Area) -> Votes {
+  (x, width) = (area.left, area.right - area.left)
+  var votes = Votes { lead: 0, count: 0 }
+  for y in area.top..area.bottom - 1 {
+    old_upper = original.picture.span(crop.x + x, crop.y + y, width)
+    old_lower = original.picture.span(crop.x + x, crop.y + y + 1, width)
+    (upper, lower) = (finished.picture.span(x, y, width), finished.picture.span(x, y + 1, width))
+    for column in 0..width - 1 {
+      before = grain_between(old_upper, old_lower, column, original.masks)
+      votes.add(before, grain_between(upper, lower, column, finished.masks))
+    }
+  }
+
+  votes
 }
 
 // Channels are compared at up to this many squares each way.
@@ -49,5 +83,5 @@ fn are_opposed(picture: Picture, first: Int, second: Int) -> Bool {
 }
 
 fn channel_grain(upper: [u8], lower: [u8], channel: Int) -> Int {
-  Int(upper[channel]) + Int(lower[3 + channel]) - Int(lower[channel]) - Int(upper[3 + channel])
+  grain.of_square(upper[channel], upper[3 + channel], lower[channel], lower[3 + channel])
 }

@@ -3,8 +3,8 @@
 // Either may be reversed, as in a negative, or where a tone curve turns back.
 import parallel
 import ./crop { Crop }
-import ./grain { Area, Votes }
-import ./mono { Masks, Mono }
+import ./grain { Shade, Votes }
+import ./mono { Area, Masks, Mono }
 import ./picture { Picture }
 
 // The same pixel in both pictures.
@@ -83,7 +83,7 @@ fn shares_grain(original: Mono, crop: Crop, finished: Mono, x: Int, y: Int) -> B
     bottom: min(y + side + border, finished.picture.height),
   }
 
-  votes = grain.compare(original, crop, finished, area)
+  votes = mono.compare_grain(original, crop, finished, area)
   votes.lead.abs() > 2 * votes.count / 5 + 1
 }
 
@@ -132,13 +132,18 @@ pub fn grain_votes(pairs: [Pair], channel: Int) -> Votes {
   var votes = Votes { lead: 0, count: 0 }
   for number in 0..pairs.size / patch_size {
     patch = pairs.chunk(number, patch_size)
-    before = first_grain(patch, pair => pair.original.sum(sample => Int(sample)))
-    votes.add(before, first_grain(patch, pair => Int(pair.finished[channel])))
+    before = first_grain(patch, pair => i16(pair.original[0]) + pair.original[1] + pair.original[2])
+    votes.add(before, first_grain(patch, pair => pair.finished[channel]))
   }
 
   votes
 }
 
-fn first_grain(patch: [Pair], measure: fn(Pair) -> Int) -> Int {
-  measure(patch[0]) + measure(patch[side + 1]) - measure(patch[1]) - measure(patch[side])
+fn first_grain(patch: [Pair], measure: fn(Pair) -> Shade) -> Int {
+  grain.of_square(
+    measure(patch[0]),
+    measure(patch[1]),
+    measure(patch[side]),
+    measure(patch[side + 1]),
+  )
 }
