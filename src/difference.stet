@@ -53,8 +53,11 @@ pub fn encode(original_file: [u8], finished_file: [u8]) -> List<u8> fails Refusa
   original = picture.parse(original_file) catch problem { fail :bad_original(problem) }
   finished = picture.parse(finished_file) catch problem { fail :bad_finished(problem) }
   crop = locate.find_crop(original, finished)
-  same_pixels = if crop is some(found) { pairs.collect(original, found, finished) } else { [] }
-  adjustment = learn.adjustment(same_pixels, finished.width * finished.height)
+  adjustment = if crop is some(found) {
+    learn.adjustment(pairs.collect(original, found, finished))
+  } else {
+    Adjustment.unchanged()
+  }
 
   source = Source { original, crop, painter: Painter.new(adjustment) }
   band_size = 3 * finished.width * bands.height

@@ -4,9 +4,9 @@
 // unpacks the same on any machine.
 import parallel
 import ./colors { Adjustment, level_count, lowest_level, middle_gray, mix_unit, tone_unit }
+import ./evidence { Pair }
 import ./least_squares { System, Term }
 import ./light { Point, black, white }
-import ./pairs { Pair }
 import ./recipes { Recipe, Shape }
 
 // While they're fitted, the tables bend only at knots that are this many sample values apart.

@@ -2,58 +2,62 @@
 // make the smallest file. A poor fit only costs bytes, since every error is stored.
 import parallel
 import ./colors { Adjustment }
+import ./evidence { Evidence, Pair }
 import ./fit { Aim, Fit, Stiffness }
 import ./mono
-import ./pairs { Pair, grain_votes }
+import ./pairs { grain_votes }
 import ./recipes { Recipe, Shape }
 import ./rehearsal
 import ./tables
 
-// `pixel_count` is the size of the picture that the pairs stand for.
-pub fn adjustment(pairs: [Pair], pixel_count: Size) -> Adjustment {
-  if pairs.is_empty() { return Adjustment.unchanged() }
+pub fn adjustment(evidence: Evidence) -> Adjustment {
+  if evidence.pair_count() == 0 { return Adjustment.unchanged() }
 
   // This goes by the grain, since a picture's bluer parts can be its darker ones with no
   // adjustment.
-  falling = [0, 1, 2].filter(channel => grain_votes(pairs, channel).is_reversed())
-  if falling.size is 0 | 3 { return one_way_adjustment(pairs, pixel_count) }
+  blocks = evidence.blocks()
+  falling = [0, 1, 2].filter(channel => grain_votes(blocks, channel).is_reversed())
+  if falling.size is 0 | 3 { return one_way_adjustment(evidence) }
 
   // A channel that's mostly clipped, or whose curve turns back, can seem to fall. So unless this
   // leaves under a byte for each 250 pixels, it has to be plainly better than the other way.
-  both_ways = Candidate.of(two_way_adjustment(pairs, falling, pixel_count), pairs, pixel_count)
-  if both_ways.bytes_for_errors() < F64(pixel_count) / 250.0 { return both_ways.adjustment }
-  one_way = Candidate.of(one_way_adjustment(pairs, pixel_count), pairs, pixel_count)
+  both_ways = Candidate.of(two_way_adjustment(evidence, falling), evidence)
+  if both_ways.bytes_for_errors() < F64(evidence.pixel_count) / 250.0 {
+    return both_ways.adjustment
+  }
+
+  one_way = Candidate.of(one_way_adjustment(evidence), evidence)
   if both_ways.bytes < 0.9 * one_way.bytes { both_ways.adjustment } else { one_way.adjustment }
 }
 
 // A mix is fitted with rising curves. So if only some channels fall, as in a duotone, they're
 // inverted while it's learned.
-fn two_way_adjustment(pairs: [Pair], falling: [Int], pixel_count: Size) -> Adjustment {
-  var upright = copy pairs
-  for edit pair in upright {
+fn two_way_adjustment(evidence: Evidence, falling: [Int]) -> Adjustment {
+  var upright = copy evidence
+  upright.edit_pairs((edit pair) => {
     for channel in falling { pair.finished[channel] = 255 - pair.finished[channel] }
-  }
+  })
 
-  var learned = positive_adjustment(upright, pixel_count)
+  var learned = positive_adjustment(upright)
   for channel in falling { learned.invert(channel) }
   learned
 }
 
-fn one_way_adjustment(pairs: [Pair], pixel_count: Size) -> Adjustment {
-  if not is_negative(pairs) { return positive_adjustment(pairs, pixel_count) }
+fn one_way_adjustment(evidence: Evidence) -> Adjustment {
+  if not is_negative(evidence.pairs()) { return positive_adjustment(evidence) }
 
   // A negative is learned from the original's own negative, and then its first tables are turned
   // around.
-  var flipped = copy pairs
-  for edit pair in flipped {
+  var flipped = copy evidence
+  flipped.edit_pairs((edit pair) => {
     for edit sample in pair.original { sample = 255 - sample }
-  }
+  })
 
-  var learned = positive_adjustment(flipped, pixel_count)
+  var learned = positive_adjustment(flipped)
   for edit tones in learned.tones { tones.reverse() }
   cheaper(
-    Candidate.of(Adjustment.unchanged(), pairs, pixel_count),
-    Candidate.of(learned, pairs, pixel_count),
+    Candidate.of(Adjustment.unchanged(), evidence),
+    Candidate.of(learned, evidence),
   ).adjustment
 }
 
@@ -70,47 +74,42 @@ fn trend(pairs: [Pair], measure: fn([u8; 3]) -> Int) -> F64 {
   pairs.sum(pair => (F64(measure(pair.original)) - mean) * F64(measure(pair.finished)))
 }
 
-fn positive_adjustment(pairs: [Pair], pixel_count: Size) -> Adjustment {
-  unmixed = best_unmixed(pairs, pixel_count)
+fn positive_adjustment(evidence: Evidence) -> Adjustment {
+  unmixed = best_unmixed(evidence)
   if unmixed.bytes < worth_a_mix { return unmixed.adjustment }
 
   // Each round has fewer fits and more pairs.
-  (few, more) = (spread(pairs, 4000), spread(pairs, 20_000))
-  rough = best_rough_fits(few, more)
+  (few, more) = (evidence.scattered(4000), evidence.scattered(20_000))
+  rough = best_rough_fits(few.loose, more.loose)
 
   // A rough fit doesn't round well yet, so within a patch, tables can beat a mix that's really
   // there. They can't across pairs that are spread out.
-  (_, promise) = cheapest(rough, more, pixel_count)
-  if estimated_bytes(unmixed.adjustment, more, pixel_count) <= promise.bytes {
-    return unmixed.adjustment
-  }
+  (_, promise) = cheapest(rough, more)
+  if estimated_bytes(unmixed.adjustment, more) <= promise.bytes { return unmixed.adjustment }
 
-  fits = parallel.map(rough, fit => close_fit(fit, more)).flat_map(fit => fit.with_smooth_rival())
-  (best, close) = cheapest(fits, pairs, pixel_count)
+  fits =
+    parallel.map(rough, fit => close_fit(fit, more.loose)).flat_map(fit => fit.with_smooth_rival())
+  (best, close) = cheapest(fits, evidence)
   if unmixed.bytes <= close.bytes { return unmixed.adjustment }
 
+  pairs = evidence.pairs()
   exact = exact_fit(best, pairs)
-  var found = cheaper(close, Candidate.of(exact.rounded(pairs), pairs, pixel_count))
+  var found = cheaper(close, Candidate.of(exact.rounded(pairs), evidence))
   if exact.recipe.shape is :before_mix {
-    whole = exact_fit(exact.with_whole_tones(), more)
-    found = cheaper(found, Candidate.of(whole.rounded(pairs), pairs, pixel_count))
+    whole = exact_fit(exact.with_whole_tones(), more.loose)
+    found = cheaper(found, Candidate.of(whole.rounded(pairs), evidence))
   }
 
   found.adjustment
 }
 
-fn best_unmixed(pairs: [Pair], pixel_count: Size) -> Candidate {
+fn best_unmixed(evidence: Evidence) -> Candidate {
   plain = cheaper(
-    Candidate.of(Adjustment.unchanged(), pairs, pixel_count),
-    Candidate.of(tables.from_medians(pairs), pairs, pixel_count),
+    Candidate.of(Adjustment.unchanged(), evidence),
+    Candidate.of(tables.from_medians(evidence), evidence),
   )
   if plain.bytes_for_errors() < 1.0 { return plain }
-  cheaper(plain, Candidate.of(tables.from_rises(pairs), pairs, pixel_count))
-}
-
-fn spread(pairs: [Pair], max_count: Size) -> List<Pair> {
-  count = min(pairs.size, max_count)
-  List.filled_by(count, at => pairs[at * pairs.size / count])
+  cheaper(plain, Candidate.of(tables.from_rises(evidence), evidence))
 }
 
 // A mix's tables take up to this many bytes, so there's no point in fitting one to save less.
@@ -119,8 +118,8 @@ const worth_a_mix = 1500.0
 // An adjustment, and the size of file that it should give.
 data Candidate { adjustment: Adjustment, bytes: F64 }
 
-fn Candidate.of(take adjustment: Adjustment, pairs: [Pair], pixel_count: Size) -> Candidate {
-  Candidate { adjustment, bytes: estimated_bytes(adjustment, pairs, pixel_count) }
+fn Candidate.of(take adjustment: Adjustment, evidence: Evidence) -> Candidate {
+  Candidate { adjustment, bytes: estimated_bytes(adjustment, evidence) }
 }
 
 fn Candidate.bytes_for_errors(self) -> F64 { @bytes - F64(@adjustment.encode().size) }
@@ -131,8 +130,9 @@ fn cheaper(take first: Candidate, take second: Candidate) -> Candidate {
 
 // Returns the first fit that's about as cheap as any. A later one has more unknowns, so it can seem
 // a little cheaper just by following retouched pairs.
-fn cheapest(fits: [Fit], pairs: [Pair], pixel_count: Size) -> (Fit, Candidate) {
-  candidates = parallel.map(fits, fit => Candidate.of(fit.rounded(pairs), pairs, pixel_count))
+fn cheapest(fits: [Fit], evidence: Evidence) -> (Fit, Candidate) {
+  pairs = evidence.pairs()
+  candidates = parallel.map(fits, fit => Candidate.of(fit.rounded(pairs), evidence))
   best = candidates.find_where(own => candidates.all(other => own.bytes <= 1.015 * other.bytes))
     else panic("one of the fits is the cheapest")
   (fits[best], candidates[best])
@@ -233,7 +233,7 @@ fn exact_fit(take close: Fit, pairs: [Pair]) -> Fit {
 fn stiffness_at(margin: F64) -> Stiffness { Stiffness { ..supple, curves: 1e-4 * margin } }
 
 // Adds the adjustment's own size to that of its errors over the whole picture.
-fn estimated_bytes(candidate: Adjustment, pairs: [Pair], pixel_count: Size) -> F64 {
-  bits = rehearsal.bits(candidate, pairs)
-  F64(candidate.encode().size) + bits / 8.0 * F64(pixel_count) / F64(pairs.size)
+fn estimated_bytes(candidate: Adjustment, evidence: Evidence) -> F64 {
+  bits = rehearsal.bits(candidate, evidence)
+  F64(candidate.encode().size) + bits / 8.0 * F64(evidence.pixel_count) / F64(evidence.pair_count())
 }

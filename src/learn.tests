@@ -30,22 +30,26 @@ fn misses_per_thousand(learned: Adjustment, pairs: [Pair]) -> Int {
   (1000 * misses).ceil_div(3 * pairs.size)
 }
 
-const large_picture = 1_000_000
+fn of_large_picture(take loose: List<Pair>) -> Evidence {
+  Evidence { patches: [], loose, pixel_count: 1_000_000 }
+}
+
+fn learned_from(take pairs: List<Pair>) -> Adjustment { adjustment(of_large_picture(pairs)) }
 
 test "unchanged colors, or no pairs at all, need no adjustment" {
-  expect adjustment(pairs_under(500, pixel => pixel), large_picture) == Adjustment.unchanged()
-  expect adjustment([], large_picture) == Adjustment.unchanged()
+  expect learned_from(pairs_under(500, pixel => pixel)) == Adjustment.unchanged()
+  expect learned_from([]) == Adjustment.unchanged()
 }
 
 test "any curves are learned exactly, even ones that turn back" {
   pairs = pairs_under(3000, p => [p[0] * p[0] / 230, p[1] + 9, (p[2] - 128).abs()])
-  expect misses_per_thousand(adjustment(pairs, large_picture), pairs) == 0
+  expect misses_per_thousand(learned_from(pairs), pairs) == 0
 }
 
 test "retouched pixels don't bend a table" {
   clean = pairs_under(2000, p => [p[0] * 9 / 10, p[1], p[2] + 20])
   whitened = clean.map(pair => Pair { ..pair, finished: [255, 255, 255] })
-  expect misses_per_thousand(adjustment(clean + whitened + clean, large_picture), clean) == 0
+  expect misses_per_thousand(learned_from(clean + whitened + clean), clean) == 0
 }
 
 fn curved(pixel: [Int; 3]) -> [Int; 3] {
@@ -66,7 +70,7 @@ test "a mix is learned, with a curve on either side of it" {
     if has_curve_after { curved(mixed) } else { mixed }
   })
 
-  expect misses_per_thousand(adjustment(pairs, large_picture), pairs) <= 30
+  expect misses_per_thousand(learned_from(pairs), pairs) <= 30
 }
 
 test "a curve after a mix is learned, though a sixth of the pairs are slightly dodged" {
@@ -81,13 +85,13 @@ test "a curve after a mix is learned, though a sixth of the pairs are slightly d
     finished: per_channel([0, 1, 2], at => pair.finished[at] + 1),
   })
 
-  expect misses_per_thousand(adjustment(clean + dodged, large_picture), clean) <= 30
+  expect misses_per_thousand(learned_from(clean + dodged), clean) <= 30
 }
 
 test "a negative's mix is learned too" {
   set_time_limit(120s)
   pairs = pairs_under(6000, pixel => per_channel(saturated(pixel), sample => 255 - sample))
-  expect misses_per_thousand(adjustment(pairs, large_picture), pairs) <= 30
+  expect misses_per_thousand(learned_from(pairs), pairs) <= 30
 }
 
 test "a mix is learned though one of its channels falls" {
@@ -102,14 +106,14 @@ test "a mix is learned though one of its channels falls" {
     mixed
   })
 
-  expect misses_per_thousand(adjustment(pairs, large_picture), pairs) <= 10
+  expect misses_per_thousand(learned_from(pairs), pairs) <= 10
 }
 
 test "black and white is learned, though a tenth of the pairs are retouched" {
   set_time_limit(120s)
   clean = pairs_under(4000, p => [(77 * p[0] + 150 * p[1] + 29 * p[2] + 128) / 256; 3])
   retouched = clean[..400].map(pair => Pair { ..pair, finished: [200, 150, 120] })
-  expect misses_per_thousand(adjustment(clean + retouched, large_picture), clean) <= 10
+  expect misses_per_thousand(learned_from(clean + retouched), clean) <= 10
 }
 
 fn leveled(pixel: [Int; 3]) -> [Int; 3] {
@@ -119,7 +123,7 @@ fn leveled(pixel: [Int; 3]) -> [Int; 3] {
 test "a mix is learned after levels that clip" {
   set_time_limit(120s)
   pairs = pairs_under(6000, pixel => saturated(leveled(pixel)))
-  expect misses_per_thousand(adjustment(pairs, large_picture), pairs) <= 3
+  expect misses_per_thousand(learned_from(pairs), pairs) <= 3
 }
 
 test "a change of profile is learned, though a tenth of the pairs are retouched" {
@@ -131,7 +135,7 @@ test "a change of profile is learned, though a tenth of the pairs are retouched"
   })
 
   retouched = clean[..600].map(pair => Pair { ..pair, finished: [200, 150, 120] })
-  expect misses_per_thousand(adjustment(clean + retouched, large_picture), clean) <= 10
+  expect misses_per_thousand(learned_from(clean + retouched), clean) <= 10
 }
 
 test "clipping isn't taken for a negative, though a clipped channel dims as another brightens" {
@@ -146,11 +150,13 @@ test "clipping isn't taken for a negative, though a clipped channel dims as anot
 test "any pairs give an adjustment that's no worse than none" (pairs: List<Pair>) {
   set_time_limit(120s)
   if pairs.is_empty() { return }
-  expect estimated_bytes(adjustment(pairs, large_picture), pairs, large_picture)
-    <= estimated_bytes(Adjustment.unchanged(), pairs, large_picture)
+  evidence = of_large_picture(pairs)
+  expect estimated_bytes(adjustment(evidence), evidence)
+    <= estimated_bytes(Adjustment.unchanged(), evidence)
 }
 
 test "a table isn't stored if it would cost more than it saves" {
   pairs = pairs_under(16, p => [p[0] * p[0] / 230, p[1], p[2]])
-  expect adjustment(pairs, 16) == Adjustment.unchanged()
+  expect adjustment(Evidence { patches: [], loose: pairs, pixel_count: 16 })
+    == Adjustment.unchanged()
 }

@@ -3,16 +3,10 @@
 // Either may be reversed, as in a negative, or where a tone curve turns back.
 import parallel
 import ./crop { Crop }
+import ./evidence { Block, Evidence, Pair, Patch, patch_size, side }
 import ./grain { Shade, Votes }
 import ./mono { Area, Masks, Mono }
 import ./picture { Picture }
-
-// The same pixel in both pictures.
-pub data Pair { original: [u8; 3], finished: [u8; 3] }
-
-// A patch is a square of this many pixels.
-pub const side = 4
-pub const patch_size = side * side
 
 // A large picture's patches are spaced out, so that there are about this many.
 const wanted_patches = 1 << 14
@@ -20,9 +14,9 @@ const wanted_patches = 1 << 14
 // The colors can't be learned well from fewer than this.
 const enough_pairs = 1000
 
-// Returns whole patches, each row by row, and then a few loose pairs.
-pub fn collect(original: Picture, crop: Crop, finished: Picture) -> List<Pair> {
-  spacing = max((finished.width * finished.height / wanted_patches).isqrt(), side)
+pub fn collect(original: Picture, crop: Crop, finished: Picture) -> Evidence {
+  pixel_count = finished.width * finished.height
+  spacing = max((pixel_count / wanted_patches).isqrt(), side)
   (across, down) = (finished.width - side + spacing, finished.height - side + spacing)
   (whole, part) = (Mono.of(original), Mono.of(finished))
   rows = parallel.filled_by(down / spacing, row => {
@@ -32,33 +26,40 @@ pub fn collect(original: Picture, crop: Crop, finished: Picture) -> List<Pair> {
       patch = patch_at(original, crop, finished, x, y)
       if not shares_detail(patch, whole.masks, part.masks) { continue }
       if shares_grain(whole, crop, part, x, y) {
-        found.sure.extend(patch)
+        found.sure.push(patch)
       } else {
-        found.doubtful.extend(patch)
+        found.doubtful.push(patch)
       }
     }
 
     found
   })
 
-  trusted(rows.flat_map(row => row.sure), rows.flat_map(row => row.doubtful))
+  trusted(rows.flat_map(row => row.sure), rows.flat_map(row => row.doubtful), pixel_count)
 }
 
-// Sure pairs are from patches that share detail and grain, and doubtful ones share only detail.
-data Found { sure: List<Pair> = [], doubtful: List<Pair> = [] }
+// Sure patches share detail and grain, and doubtful ones share only detail.
+data Found { sure: List<Patch> = [], doubtful: List<Patch> = [] }
 
-// A doubtful pair is used only for a sample value that no other pair has, unless the edit has left
-// hardly any grain to go by.
-fn trusted(take sure: List<Pair>, doubtful: [Pair]) -> List<Pair> {
-  if sure.size < enough_pairs { return sure + doubtful }
-
-  var chosen = sure, seen = [[false; 256]; 3]
-  for pair in chosen { _ = mark_samples(edit seen, pair) }
-  for pair in doubtful {
-    if mark_samples(edit seen, pair) { chosen.push(pair) }
+// A doubtful patch gives only its pairs with a sample value that no other pair has, unless the edit
+// has left hardly any grain to go by.
+fn trusted(take sure: List<Patch>, doubtful: [Patch], pixel_count: Size) -> Evidence {
+  if patch_size * sure.size < enough_pairs {
+    return Evidence { patches: sure + doubtful, loose: [], pixel_count }
   }
 
-  chosen
+  var loose = List<Pair>(), seen = [[false; 256]; 3]
+  for patch in sure {
+    for pair in patch { _ = mark_samples(edit seen, pair) }
+  }
+
+  for patch in doubtful {
+    for pair in patch {
+      if mark_samples(edit seen, pair) { loose.push(pair) }
+    }
+  }
+
+  Evidence { patches: sure, loose, pixel_count }
 }
 
 // Returns whether any of the original's three samples is new.
@@ -86,8 +87,6 @@ fn shares_grain(original: Mono, crop: Crop, finished: Mono, x: Int, y: Int) -> B
   votes = mono.compare_grain(original, crop, finished, area)
   votes.lead.abs() > 2 * votes.count / 5 + 1
 }
-
-type Patch = [Pair; patch_size]
 
 fn patch_at(original: Picture, crop: Crop, finished: Picture, x: Int, y: Int) -> Patch {
   var patch = [Pair { original: [0; 3], finished: [0; 3] }; patch_size]
@@ -127,23 +126,23 @@ inline fn change(from: [u8; 3], to: [u8; 3], masks: Masks) -> Int {
 }
 
 // Compares one finished channel's grain with that of the original's three together, in the first
-// square of each patch.
-pub fn grain_votes(pairs: [Pair], channel: Int) -> Votes {
+// square of each whole block.
+pub fn grain_votes(blocks: [Block], channel: Int) -> Votes {
   var votes = Votes { lead: 0, count: 0 }
-  for number in 0..pairs.size / patch_size {
-    patch = pairs.chunk(number, patch_size)
-    before = first_grain(patch, pair => i16(pair.original[0]) + pair.original[1] + pair.original[2])
-    votes.add(before, first_grain(patch, pair => pair.finished[channel]))
+  for block in blocks {
+    if block.size < patch_size { continue }
+    before = first_grain(block, pair => i16(pair.original[0]) + pair.original[1] + pair.original[2])
+    votes.add(before, first_grain(block, pair => pair.finished[channel]))
   }
 
   votes
 }
 
-fn first_grain(patch: [Pair], measure: fn(Pair) -> Shade) -> Int {
+fn first_grain(block: Block, measure: fn(Pair) -> Shade) -> Int {
   grain.of_square(
-    measure(patch[0]),
-    measure(patch[1]),
-    measure(patch[side]),
-    measure(patch[side + 1]),
+    measure(block[0]),
+    measure(block[1]),
+    measure(block[side]),
+    measure(block[side + 1]),
   )
 }

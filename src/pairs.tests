@@ -11,8 +11,8 @@ test "pairs come from what was kept, and not from what was replaced" {
     pixels.append(rng.bytes(3 * 8))
   }
 
-  pairs =
-    collect(original, Crop { x: 3, y: 1 }, Picture { width: 16, height: 8, header: [], pixels })
+  finished = Picture { width: 16, height: 8, header: [], pixels }
+  pairs = collect(original, Crop { x: 3, y: 1 }, finished).pairs()
   expect pairs.size == 8 * 8
   for pair in pairs {
     expect pair.finished[..] == pair.original.map(sample => sample / 2)
@@ -26,7 +26,7 @@ test "reversed detail is used along with the rest" {
   var pixels = copy original.pixels
   for edit sample in pixels[..3 * 16 * reversed_patches] { sample = 255 - sample }
 
-  pairs = collect(original, Crop { x: 0, y: 0 }, Picture { ..original, pixels })
+  pairs = collect(original, Crop { x: 0, y: 0 }, Picture { ..original, pixels }).pairs()
   expect pairs.size == 3 * 16
   expect pairs.count(pair => pair.finished != pair.original) == 16 * reversed_patches
 }
@@ -34,13 +34,18 @@ test "reversed detail is used along with the rest" {
 test "doubtful pairs only fill gaps, unless there are few sure ones" {
   known = Pair { original: [1, 2, 3], finished: [1, 2, 3] }
   (clash, fresh) = (Pair { ..known, finished: [9; 3] }, Pair { ..known, original: [1, 2, 1] })
-  doubtful: List<Pair> = [clash, fresh, fresh]
-  (many, few) = (List.filled(enough_pairs, known), List.filled(enough_pairs - 1, known))
-  expect trusted(many, doubtful) == many + [fresh]
-  expect trusted(few, doubtful) == few + doubtful
+  var doubtful = List.filled(1, [clash; patch_size])
+  doubtful[0][1..3].fill(fresh)
+  enough = enough_pairs.ceil_div(patch_size)
+  (many, few) =
+    (List.filled(enough, [known; patch_size]), List.filled(enough - 1, [known; patch_size]))
+  expect trusted(many, doubtful, 2000)
+    == Evidence { patches: many, loose: [fresh], pixel_count: 2000 }
+  expect trusted(few, doubtful, 2000)
+    == Evidence { patches: few + doubtful, loose: [], pixel_count: 2000 }
 }
 
 test "a picture that's smaller than a patch gives no pairs" {
   tiny = Picture { width: 3, height: 1, header: [], pixels: "abcdefghi" }
-  expect collect(tiny, Crop { x: 0, y: 0 }, tiny).is_empty()
+  expect collect(tiny, Crop { x: 0, y: 0 }, tiny).pair_count() == 0
 }

@@ -1,9 +1,11 @@
+import ./evidence { Pair }
+
 fn bits_for(lightening: fn(Int) -> Int) -> F64 {
-  pairs = List.filled_by(4 * patch_size, at => {
+  loose = List.filled_by(4 * patch_size, at => {
     Pair { original: [u8(at); 3], finished: [u8(at + lightening(at)); 3] }
   })
 
-  bits(Adjustment.unchanged(), pairs)
+  bits(Adjustment.unchanged(), Evidence { patches: [], loose, pixel_count: loose.size })
 }
 
 test "an even miss is nearly free, and an uneven one isn't" {

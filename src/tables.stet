@@ -1,7 +1,7 @@
 // Learns a tone table for each channel, with no mix. That's exact for curves, levels and white
 // balance.
 import ./colors { Adjustment }
-import ./pairs { Pair, patch_size }
+import ./evidence { Block, Evidence }
 
 // What each of the original's samples becomes, if the pairs show it.
 type Entries = List<Int?>
@@ -20,7 +20,8 @@ fn for_each_channel(entries_for: pure fn(Int) -> Entries) -> Adjustment {
 
 // Each entry is the median of what that sample became. This ignores retouching, unless most of the
 // pixels with that sample were retouched.
-pub fn from_medians(pairs: [Pair]) -> Adjustment {
+pub fn from_medians(evidence: Evidence) -> Adjustment {
+  pairs = evidence.pairs()
   for_each_channel(channel => {
     var counts = List.filled(256 * 256, u32(0))
     for pair in pairs {
@@ -32,10 +33,11 @@ pub fn from_medians(pairs: [Pair]) -> Adjustment {
 }
 
 // Dodging a face or burning the corners can move every pixel that has some sample. But it moves
-// their neighbors too, so this goes by how much the finished samples rise within each patch.
-pub fn from_rises(pairs: [Pair]) -> Adjustment {
+// their neighbors too, so this goes by how much the finished samples rise within each block.
+pub fn from_rises(evidence: Evidence) -> Adjustment {
+  (blocks, pairs) = (evidence.blocks(), evidence.pairs())
   for_each_channel(channel => {
-    rises = rises_to_each_sample(pairs, channel)
+    rises = rises_to_each_sample(blocks, channel)
     entries = chained(rises)
     group_of = groups(entries, rises)
 
@@ -60,14 +62,14 @@ data Rise { from: u8, to: u8, amount: u8 }
 
 fn Rise.miss(self, entries: [u8; 256]) -> u8 { entries[Int(@from)] +% @amount -% entries[Int(@to)] }
 
-fn rises_to_each_sample(pairs: [Pair], channel: Int) -> List<List<Rise>> {
+fn rises_to_each_sample(blocks: [Block], channel: Int) -> List<List<Rise>> {
   var rises = List.filled(256, List<Rise>())
-  for patch in pairs.chunks(patch_size) {
-    for at in 1..patch.size {
-      (first, second) = (patch[at - 1].original[channel], patch[at].original[channel])
+  for block in blocks {
+    for at in 1..block.size {
+      (first, second) = (block[at - 1].original[channel], block[at].original[channel])
       if first == second { continue }
 
-      amount = patch[at].finished[channel] -% patch[at - 1].finished[channel]
+      amount = block[at].finished[channel] -% block[at - 1].finished[channel]
       rises[Int(second)].push(Rise { from: first, to: second, amount })
       rises[Int(first)].push(Rise { from: second, to: first, amount: 0 -% amount })
     }

@@ -39,7 +39,7 @@ fn Edit.apply(self, seed: u64, original: Picture) -> List<u8> {
 fn misses_per_thousand(original: Picture, finished: Picture) -> Int? {
   found = pairs.collect(original, Crop { x: 0, y: 0 }, finished)
   var painted = List.filled(original.pixels.size, u8(0)), misses = 0, count = 0, blacks = 0
-  Painter.new(learn.adjustment(found, width * height)).paint(original.pixels, edit painted)
+  Painter.new(learn.adjustment(found)).paint(original.pixels, edit painted)
   for at, sample in finished.pixels {
     if trials.is_in_oval(finished, at / 3 % width, at / 3 / width) {
       count += 1
