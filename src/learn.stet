@@ -1,13 +1,14 @@
 // Learns the color adjustment from pairs of pixels. It fits several, and keeps the one that should
 // make the smallest file. A poor fit only costs bytes, since every error is stored.
 import parallel
+import ./candidate { Candidate, cheaper }
 import ./colors { Adjustment }
 import ./evidence { Evidence, Pair }
-import ./fit { Aim, Fit, Stiffness }
+import ./fit { Fit }
 import ./mono
 import ./pairs { grain_votes }
-import ./recipes { Recipe, Shape }
-import ./rehearsal
+import ./recipes { Shape }
+import ./schedules { close_fit, exact_fit, rough_fit, with_curves }
 import ./tables
 
 pub fn adjustment(evidence: Evidence) -> Adjustment {
@@ -84,12 +85,12 @@ fn positive_adjustment(evidence: Evidence) -> Adjustment {
 
   // A rough fit doesn't round well yet, so within a patch, tables can beat a mix that's really
   // there. They can't across pairs that are spread out.
-  (_, promise) = cheapest(rough, more)
-  if estimated_bytes(unmixed.adjustment, more) <= promise.bytes { return unmixed.adjustment }
+  (_, promise) = simplest_good_fit(rough, more)
+  if Candidate.of(unmixed.adjustment, more).bytes <= promise.bytes { return unmixed.adjustment }
 
   fits =
     parallel.map(rough, fit => close_fit(fit, more.loose)).flat_map(fit => fit.with_smooth_rival())
-  (best, close) = cheapest(fits, evidence)
+  (best, close) = simplest_good_fit(fits, evidence)
   if unmixed.bytes <= close.bytes { return unmixed.adjustment }
 
   pairs = evidence.pairs()
@@ -115,26 +116,17 @@ fn best_unmixed(evidence: Evidence) -> Candidate {
 // A mix's tables take up to this many bytes, so there's no point in fitting one to save less.
 const worth_a_mix = 1500.0
 
-// An adjustment, and the size of file that it should give.
-data Candidate { adjustment: Adjustment, bytes: F64 }
+// A fit with more unknowns can seem a little cheaper just by following retouched pairs. So a
+// simpler one may cost up to this many times as much.
+const simpler_fit_allowance = 1.015
 
-fn Candidate.of(take adjustment: Adjustment, evidence: Evidence) -> Candidate {
-  Candidate { adjustment, bytes: estimated_bytes(adjustment, evidence) }
-}
-
-fn Candidate.bytes_for_errors(self) -> F64 { @bytes - F64(@adjustment.encode().size) }
-
-fn cheaper(take first: Candidate, take second: Candidate) -> Candidate {
-  if second.bytes < first.bytes { second } else { first }
-}
-
-// Returns the first fit that's about as cheap as any. A later one has more unknowns, so it can seem
-// a little cheaper just by following retouched pairs.
-fn cheapest(fits: [Fit], evidence: Evidence) -> (Fit, Candidate) {
+// Returns the first of the fits that's about as cheap as any. The simplest come first.
+fn simplest_good_fit(fits: [Fit], evidence: Evidence) -> (Fit, Candidate) {
   pairs = evidence.pairs()
   candidates = parallel.map(fits, fit => Candidate.of(fit.rounded(pairs), evidence))
-  best = candidates.find_where(own => candidates.all(other => own.bytes <= 1.015 * other.bytes))
-    else panic("one of the fits is the cheapest")
+  best = candidates.find_where(
+    own => candidates.all(other => own.bytes <= simpler_fit_allowance * other.bytes)
+  ) else panic("one of the fits is the cheapest")
   (fits[best], candidates[best])
 }
 
@@ -155,85 +147,4 @@ fn best_rough_fits(few: [Pair], more: [Pair]) -> List<Fit> {
   }
 
   best
-}
-
-// A table that's this stiff stays straight.
-const rigid = 1e3
-
-// Starts with straight tables and a wide tolerance, and then lets the tables bend more and more.
-fn rough_fit(recipe: Recipe, pairs: [Pair]) -> Fit {
-  var fit = Fit.unchanged(recipe), tolerance = 512.0
-  if recipe.shape is :before_mix {
-    // With no curves to compete for a bend, the tables can loosen sooner. But they may have far to
-    // go, and a tone that overshoots into black stays there, so the steps are short.
-    for tones in [rigid, 0.1, 0.003, 1e-4, 1e-5, 1e-5, 1e-5, 1e-5] {
-      stiffness = Stiffness { tones, curves: rigid, friction: tolerance / 16.0 }
-      for _ in 0..2 {
-        fit.improve(pairs, fit.aim_close(pairs, tolerance), stiffness)
-      }
-
-      tolerance /= 2.0
-    }
-  } else {
-    for amount in [rigid, rigid, 3.0, 0.3, 0.03, 0.01, 0.003, 0.001] {
-      stiffness = Stiffness { tones: amount, curves: amount }
-      fit.improve(pairs, fit.aim_close(pairs, tolerance), stiffness)
-      tolerance /= 2.0
-    }
-  }
-
-  fit.refine(pairs, fit.aim_close(pairs, 16.0), supple)
-  fit
-}
-
-const supple = Stiffness { tones: 1e-4, curves: 0.001 }
-
-// If both sides are fitted from the start, the curves can take a corner that belongs before the
-// mix. So they're also added to a fit that has learned its tone tables.
-fn with_curves(rough: Fit, pairs: [Pair]) -> Fit {
-  var fit = rough.on_both_sides()
-  for curves in [0.1, 0.01, 0.001, 0.001] {
-    fit.improve(pairs, fit.aim_close(pairs, 8.0), Stiffness { ..supple, curves })
-  }
-
-  fit
-}
-
-// Goes far enough to tell which fit will round best.
-fn close_fit(take rough: Fit, pairs: [Pair]) -> Fit {
-  var fit = rough
-  for tolerance in [16.0, 8.0, 4.0, 2.0] {
-    fit.refine(pairs, fit.aim_close(pairs, tolerance), supple)
-  }
-
-  for margin in [0.1, 0.05, 0.02] {
-    fit.refine(pairs, Aim.to_round(margin), stiffness_at(margin))
-  }
-
-  fit
-}
-
-// Goes on until the fit rounds as the editor did, if the editor's arithmetic follows its recipe.
-fn exact_fit(take close: Fit, pairs: [Pair]) -> Fit {
-  var fit = close
-  if fit.recipe.shape.has_tones {
-    for _ in 0..2 {
-      fit.refine(pairs, fit.aim_close(pairs, 12.0), Stiffness { tones: 1e-6, curves: 0.003 })
-    }
-  }
-
-  for margin in [0.1, 0.05, 0.05, 0.02, 0.02, 0.01, 0.01, 0.005] {
-    fit.refine(pairs, fit.aim_exact(pairs, margin), stiffness_at(margin))
-  }
-
-  fit
-}
-
-// The smaller the margin, the fewer pairs there are to pull on a curve.
-fn stiffness_at(margin: F64) -> Stiffness { Stiffness { ..supple, curves: 1e-4 * margin } }
-
-// Adds the adjustment's own size to that of its errors over the whole picture.
-fn estimated_bytes(candidate: Adjustment, evidence: Evidence) -> F64 {
-  bits = rehearsal.bits(candidate, evidence)
-  F64(candidate.encode().size) + bits / 8.0 * F64(evidence.pixel_count) / F64(evidence.pair_count())
 }

@@ -151,8 +151,8 @@ test "any pairs give an adjustment that's no worse than none" (pairs: List<Pair>
   set_time_limit(120s)
   if pairs.is_empty() { return }
   evidence = of_large_picture(pairs)
-  expect estimated_bytes(adjustment(evidence), evidence)
-    <= estimated_bytes(Adjustment.unchanged(), evidence)
+  expect Candidate.of(adjustment(evidence), evidence).bytes
+    <= Candidate.of(Adjustment.unchanged(), evidence).bytes
 }
 
 test "a table isn't stored if it would cost more than it saves" {
