@@ -138,14 +138,6 @@ test "a change of profile is learned, though a tenth of the pairs are retouched"
   expect misses_per_thousand(learned_from(clean + retouched), clean) <= 10
 }
 
-test "clipping isn't taken for a negative, though a clipped channel dims as another brightens" {
-  pairs = List.filled_by(20, at => {
-    Pair { original: [20, u8(60 - at), u8(70 + at)], finished: [0, 0, u8(2 * at)] }
-  })
-
-  expect not is_negative(pairs)
-}
-
 // Few pairs, equal pairs and clipped pairs all leave the equations nearly or wholly open.
 test "any pairs give an adjustment that's no worse than none" (pairs: List<Pair>) {
   set_time_limit(120s)

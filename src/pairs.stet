@@ -3,8 +3,7 @@
 // Either may be reversed, as in a negative, or where a tone curve turns back.
 import parallel
 import ./crop { Crop }
-import ./evidence { Block, Evidence, Pair, Patch, patch_size, side }
-import ./grain { Shade, Votes }
+import ./evidence { Evidence, Pair, Patch, patch_size, side }
 import ./mono { Area, Masks, Mono }
 import ./picture { Picture }
 
@@ -123,26 +122,4 @@ fn shares_detail(patch: Patch, original: Masks, finished: Masks) -> Bool {
 
 inline fn change(from: [u8; 3], to: [u8; 3], masks: Masks) -> Int {
   mono.brightness(to, 0, masks) - mono.brightness(from, 0, masks)
-}
-
-// Compares one finished channel's grain with that of the original's three together, in the first
-// square of each whole block.
-pub fn grain_votes(blocks: [Block], channel: Int) -> Votes {
-  var votes = Votes { lead: 0, count: 0 }
-  for block in blocks {
-    if block.size < patch_size { continue }
-    before = first_grain(block, pair => i16(pair.original[0]) + pair.original[1] + pair.original[2])
-    votes.add(before, first_grain(block, pair => pair.finished[channel]))
-  }
-
-  votes
-}
-
-fn first_grain(block: Block, measure: fn(Pair) -> Shade) -> Int {
-  grain.of_square(
-    measure(block[0]),
-    measure(block[1]),
-    measure(block[side]),
-    measure(block[side + 1]),
-  )
 }
