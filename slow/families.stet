@@ -7,7 +7,7 @@ import random { Rng }
 import /src/archive { Version }
 import /src/difference
 import /src/picture
-import /src/studio/products
+import /src/studio/handwork
 import /src/studio/scenes { Grade, Lighting, Style, Texture }
 import /src/studio/trials
 
@@ -20,11 +20,11 @@ fn child_of(parent_file: [u8], edit rng: Rng) -> List<u8> {
   (seed, cut) = (u64(rng.below(1_000_000)), if rng.chance(0.5) { 0 } else { rng.between(1, 30) })
   (width, height) = (parent.width - cut, parent.height - cut)
   style = if rng.chance(0.3) { Style.untouched } else { Style.all[rng.below(Style.all.size)] }
-  file = Grade.new(seed, style).finish(parent, cut / 3, cut / 2, width, height)
+  file = Grade.new(seed, style).finish(parent_file, cut / 3, cut / 2, width, height)
   if rng.chance(0.75) { return file }
 
   backdrop = scenes.scene(seed, width, height, :even, :smooth)
-  trials.cut_out(picture.parse(file), picture.parse(backdrop))
+  trials.cut_out(file, backdrop)
 }
 
 // Returns the archive's size, as a percentage of the size by hand.
@@ -35,7 +35,7 @@ fn percent(number: Int) -> Int {
 
   // Every third master has nothing of the original's, as if it had been resized or mirrored.
   soft = scenes.scene(u64(number + 1000 * Int(number % 3 == 0)), 240, 300, lighting, texture)
-  var files: List<List<u8>> = [products.sharpen(picture.parse(soft))]
+  var files: List<List<u8>> = [handwork.sharpened(soft)]
   var by_hand = difference.pack(original, files[0]).file.size
   while files.size < family_size {
     parent = files[if rng.chance(0.5) { 0 } else { rng.below(files.size) }]

@@ -137,7 +137,7 @@ test "the plain decoder agrees, on a picture that uses every mode" {
 
 fn ledger_for(order: Order) -> Ledger {
   original = sitting.photograph(240, 360)
-  pack(original, sitting.finish(picture.parse(original), order)).ledger
+  pack(original, sitting.finish(original, order)).ledger
 }
 
 const close_up = Order { x: 21, y: 30, width: 192, height: 240 }
@@ -166,9 +166,9 @@ test "a tone curve that turns back costs only its tables" {
 test "a new backdrop with the old one's stripes leaves the sitter nearly free" {
   set_time_limit(120s)
   original = scenes.scene(1, 160, 160, :even, :striped)
-  sitter = scenes.Grade.new(1, :curves).finish(picture.parse(original), 0, 0, 160, 160)
+  sitter = scenes.Grade.new(1, :curves).finish(original, 0, 0, 160, 160)
   backdrop = scenes.scene(2, 160, 160, :even, :striped)
-  ledger = pack(original, trials.cut_out(picture.parse(sitter), picture.parse(backdrop))).ledger
+  ledger = pack(original, trials.cut_out(sitter, backdrop)).ledger
 
   // These are the 16 tiles in the middle of the oval.
   sitter_tiles = [3, 4, 5, 6].flat_map(row => copy ledger.tiles.chunk(row, 10)[3..7])
@@ -186,7 +186,7 @@ test "a new backdrop costs the same, whatever the old one was" {
   set_time_limit(120s)
   original_file = sitting.photograph(240, 360)
   order = Order { ..close_up, has_new_backdrop: true }
-  finished = sitting.finish(picture.parse(original_file), order)
+  finished = sitting.finish(original_file, order)
 
   // The first 50 columns of these rows are all backdrop, and hold the crop's first column of tiles.
   var scribbled = copy original_file, rng = random.new(1)

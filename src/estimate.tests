@@ -1,5 +1,5 @@
 import ./difference
-import ./studio/products
+import ./studio/handwork
 import ./studio/sitting { Look, Order }
 
 fn guess(base: [u8], finished: [u8], crop: Crop = Crop { x: 0, y: 0 }) -> F64 {
@@ -11,7 +11,7 @@ const whole = Order { x: 0, y: 0, width: 80, height: 120 }
 test "a plain crop is free, however narrow" {
   base = sitting.photograph(80, 120)
   order = Order { x: 5, y: 9, width: each(1, 7, 8, 75), height: each(1, 9, 111) }
-  expect guess(base, sitting.finish(picture.parse(base), order), Crop { x: 5, y: 9 }) == 0.0
+  expect guess(base, sitting.finish(base, order), Crop { x: 5, y: 9 }) == 0.0
 }
 
 test "levels that clip are free, and undoing them isn't" {
@@ -23,7 +23,7 @@ test "levels that clip are free, and undoing them isn't" {
 
 test "sharpening is guessed at a little less than it costs" {
   soft = sitting.photograph(80, 120)
-  sharp = products.sharpen(picture.parse(soft))
+  sharp = handwork.sharpened(soft)
   cost = F64(difference.pack(soft, sharp).file.size)
   expect 0.5 * cost < guess(soft, sharp) < cost
 }
@@ -34,12 +34,12 @@ test "a toned picture prefers its master to the original, and away from edges to
   soft = if has_edges {
     sitting.photograph(80, 120)
   } else {
-    sitting.finish(picture.parse(sitting.photograph(300, 300)), whole)
+    sitting.finish(sitting.photograph(300, 300), whole)
   }
 
-  master = products.sharpen(picture.parse(soft))
+  master = handwork.sharpened(soft)
   toned = [Look.contrast, :warm, :film, :linear_gray].map(look => {
-    sitting.finish(picture.parse(master), Order { ..whole, look })
+    sitting.finish(master, Order { ..whole, look })
   })
 
   for own in toned {

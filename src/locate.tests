@@ -4,9 +4,8 @@ import ./studio/sitting { Look, Order }
 import ./studio/trials { Trial }
 
 fn crop_found(original_file: [u8], order: Order) -> Crop? {
-  original = picture.parse(original_file)
-  finished_file = sitting.finish(original, order)
-  find_crop(original, picture.parse(finished_file))
+  finished_file = sitting.finish(original_file, order)
+  find_crop(picture.parse(original_file), picture.parse(finished_file))
 }
 
 test "a crop is found under any look, with retouching and a new backdrop" {
@@ -32,7 +31,7 @@ test "a crop is found among stripes that drown out the rest, and in a negative" 
   )
   original_file = scenes.scene(each(u64(8), 72), 160, 200, :flat, texture)
   original = picture.parse(original_file)
-  finished_file = Grade.new(1, style).finish(original, 27, 41, 100, 120)
+  finished_file = Grade.new(1, style).finish(original_file, 27, 41, 100, 120)
   expect find_crop(original, picture.parse(finished_file)) == Crop { x: 27, y: 41 }
 }
 

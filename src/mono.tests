@@ -14,7 +14,7 @@ test "a channel that runs against another is inverted" {
 test "other adjustments, and a single pixel, are seen as they are" {
   scene = scenes.scene(1, 20, 20, :even, each(Texture.all))
   for style in Style.all {
-    expect masks_of(Grade.new(1, style).finish(picture.parse(scene), 0, 0, 20, 20)) == [0, 0, 0]
+    expect masks_of(Grade.new(1, style).finish(scene, 0, 0, 20, 20)) == [0, 0, 0]
   }
 
   expect masks_of("P6 1 1 255\nabc") == [0, 0, 0]

@@ -22,7 +22,7 @@ table Edit  | style: Style {
   leveled   | :levels_then_saturation
 }
 
-fn Edit.apply(self, seed: u64, original: Picture) -> List<u8> {
+fn Edit.apply(self, seed: u64, original: [u8]) -> List<u8> {
   var file = Grade.new(seed, @style).finish(original, 0, 0, width, height)
   if self is :solarized {
     // The curve turns back in the middle of the picture's own range.
@@ -69,8 +69,8 @@ fn main() -> u8 {
         backdrop = scenes.scene(seed + 1, width, height, lighting, new_texture)
         original = picture.parse(original_file)
         results = parallel.map(Edit.all, change => {
-          sitter = change.apply(seed, original)
-          finished = trials.cut_out(picture.parse(sitter), picture.parse(backdrop))
+          sitter = change.apply(seed, original_file)
+          finished = trials.cut_out(sitter, backdrop)
           (change, misses_per_thousand(original, picture.parse(finished)))
         })
 

@@ -1,34 +1,41 @@
-// Everyday edits that are made to a picture one after another, with rounding after each. Each takes
-// a PPM file and returns one. They share none of the coder's arithmetic.
+// Everyday edits of a picture. They share none of the coder's arithmetic.
 import /src/picture { Picture }
-import ./products
-import ./sitting { Color, Order, blend, draw, per_channel, s_curve, saturate }
-
-fn picture_of(file: [u8]) -> Picture {
-  picture.parse(file) catch _ { panic("it's a picture") }
-}
+import ./canvas { Color, blend, color_at, draw, per_channel, picture_of }
+import ./sitting { Order, s_curve, saturate }
 
 // `change` also gets the pixel's place, from 0 to 1 each way.
 fn redraw(file: [u8], change: pure fn(Color, F64, F64) -> Color) -> List<u8> {
   before = picture_of(file)
   draw(before.width, before.height, 0, (x, y, edit _rng) => {
-    pixel = before.span(x, y, 1)
-    color = [F64(pixel[0]), F64(pixel[1]), F64(pixel[2])]
-    change(color, F64(x) / F64(before.width), F64(y) / F64(before.height))
+    change(color_at(before, x, y), F64(x) / F64(before.width), F64(y) / F64(before.height))
   })
 }
 
-pub fn cut(file: [u8], order: Order) -> List<u8> { sitting.finish(picture_of(file), order) }
+pub fn cut(file: [u8], area: Order) -> List<u8> {
+  whole = picture_of(file)
+  draw(area.width, area.height, 0, (x, y, edit _rng) => color_at(whole, area.x + x, area.y + y))
+}
 
-pub fn sharpened(file: [u8]) -> List<u8> { products.sharpen(picture_of(file)) }
+// Each sample becomes 1.5 times itself, less half the mean of its four neighbors.
+pub fn sharpened(file: [u8]) -> List<u8> {
+  soft = picture_of(file)
+  draw(soft.width, soft.height, 0, (x, y, edit _rng) => {
+    across = blend(nearest_color(soft, x - 1, y), nearest_color(soft, x + 1, y), 0.5)
+    down = blend(nearest_color(soft, x, y - 1), nearest_color(soft, x, y + 1), 0.5)
+    blend(color_at(soft, x, y), blend(across, down, 0.5), -0.5)
+  })
+}
+
+fn nearest_color(from: Picture, x: Int, y: Int) -> Color {
+  color_at(from, x.clamp(0, from.width - 1), y.clamp(0, from.height - 1))
+}
 
 // Gives each pixel of the area the color that's `across` to its right and `down` below it.
 pub fn moved(file: [u8], area: Order, across: Int, down: Int) -> List<u8> {
   before = picture_of(file)
   draw(before.width, before.height, 0, (x, y, edit _rng) => {
     is_inside = area.x <= x < area.x + area.width and area.y <= y < area.y + area.height
-    pixel = if is_inside { before.span(x + across, y + down, 1) } else { before.span(x, y, 1) }
-    [F64(pixel[0]), F64(pixel[1]), F64(pixel[2])]
+    if is_inside { color_at(before, x + across, y + down) } else { color_at(before, x, y) }
   })
 }
 

@@ -1,7 +1,8 @@
 // Saves a made-up sitting, to try the coder on.
 import cli
 import io
-import /src/picture { Picture }
+import /src/picture
+import ./handwork
 import ./products
 import ./sitting { Order }
 
@@ -20,11 +21,10 @@ fn main() -> u8 {
   options = cli.read<Options>("studio") catch e { return cli.report(e) }
   (folder, height) = (options.folder.path(), options.height)
   width = 2 * height / 3
-  original_file = sitting.photograph(width, height)
+  original = sitting.photograph(width, height)
   io.make_folders(folder)
-  io.save("{folder}/original.ppm", original_file, durable: false)
+  io.save("{folder}/original.ppm", original, durable: false)
 
-  original = picture.parse(original_file)
   whole = Order { x: 0, y: 0, width, height }
   close = Order { x: width / 11, y: height / 13, width: 4 * width / 5, height: 2 * height / 3 }
   retouched = Order { ..close, look: :warm, heals_spots: true }
@@ -42,12 +42,11 @@ fn main() -> u8 {
   0
 }
 
-fn save_products(folder: Path, original: Picture, retouched: Order) {
-  master_file = products.sharpen(picture.parse(sitting.finish(original, retouched)))
+fn save_products(folder: Path, original: [u8], retouched: Order) {
+  master = handwork.sharpened(sitting.finish(original, retouched))
   io.make_folders(folder)
-  io.save("{folder}/master.ppm", master_file, durable: false)
+  io.save("{folder}/master.ppm", master, durable: false)
 
-  master = picture.parse(master_file)
   for (name, order) in products.orders(master) {
     io.save("{folder}/{name}.ppm", sitting.finish(master, order), durable: false)
   }

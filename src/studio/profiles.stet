@@ -1,5 +1,5 @@
 // Converts between color profiles, as an editor does. It shares none of the coder's arithmetic.
-import ./sitting { Color, per_channel }
+import ./canvas { Color, mixed, per_channel }
 
 // How a profile's samples stand for light, which runs from 0 to 1.
 pub type Encoding = srgb | gamma(F64)
@@ -45,5 +45,5 @@ table weights(conversion: Conversion) -> [Color; 3] {
 }
 
 pub fn Conversion.apply(self, color: Color) -> Color {
-  @to.encode(sitting.mixed(weights(self), @from.decode(color)))
+  @to.encode(mixed(weights(self), @from.decode(color)))
 }

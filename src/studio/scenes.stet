@@ -1,9 +1,10 @@
 // Draws pictures and color adjustments from a seed, so that the tests see more than one face and
 // its few looks. It shares none of the coder's arithmetic.
 import random { Rng }
-import /src/picture { Picture, Side }
+import /src/picture { Side }
+import ./canvas { Color, blend, color_at, draw, mixed, per_channel, picture_of, weighted }
 import ./profiles { Conversion, in_linear_light }
-import ./sitting { Color, blend, draw, levels, mixed, per_channel, s_curve, saturate, weighted }
+import ./sitting { levels, s_curve, saturate }
 
 // The range of a scene's samples. The last two run into white and black.
 pub table Lighting | darkest: F64 | brightest: F64 {
@@ -161,14 +162,12 @@ fn Grade.apply(self, color: Color) -> Color {
 // Returns the PPM file of a rectangle of the original, with its colors adjusted.
 pub fn Grade.finish(
   self,
-  original: Picture,
+  original_file: [u8],
   left: Size,
   top: Size,
   width: Side,
   height: Side,
 ) -> List<u8> {
-  draw(width, height, 0, (x, y, edit _rng) => {
-    pixel = original.span(left + x, top + y, 1)
-    @apply([F64(pixel[0]), F64(pixel[1]), F64(pixel[2])])
-  })
+  original = picture_of(original_file)
+  draw(width, height, 0, (x, y, edit _rng) => @apply(color_at(original, left + x, top + y)))
 }

@@ -2,9 +2,8 @@
 // and shares none of the coder's arithmetic.
 import random
 import /src/picture { Picture, Side }
+import ./canvas { Color, blend, color_at, draw, per_channel, picture_of }
 import ./profiles { Conversion, in_linear_light }
-
-pub type Color = [F64; 3]
 
 // A place in the portrait. y runs from 0 at the top to 1, and x is 0 in the middle.
 data Point { x: F64, y: F64 }
@@ -18,18 +17,6 @@ fn Point.oval(self, x: F64, y: F64, half_width: F64, half_height: F64) -> F64 {
   (across, down) = ((@x - x) / half_width, (@y - y) / half_height)
   distance = (across * across + down * down).sqrt()
   ((1.0 - distance) * min(half_width, half_height) * 400.0 + 0.5).clamp(0.0, 1.0)
-}
-
-pub fn blend(under: Color, over: Color, cover: F64) -> Color {
-  [
-    under[0] + cover * (over[0] - under[0]),
-    under[1] + cover * (over[1] - under[1]),
-    under[2] + cover * (over[2] - under[2]),
-  ]
-}
-
-pub fn per_channel(color: Color, change: fn(F64) -> F64) -> Color {
-  [change(color[0]), change(color[1]), change(color[2])]
 }
 
 fn lit(color: Color, light: F64) -> Color { per_channel(color, sample => sample * light) }
@@ -82,26 +69,6 @@ fn with_grain(color: Color, edit rng: random.Rng) -> Color {
   per_channel(color, sample => sample + shared + 4.0 * (rng.float() - 0.5))
 }
 
-pub fn draw(
-  width: Side,
-  height: Side,
-  seed: u64,
-  color_at: pure fn(Int, Int, edit random.Rng) -> Color,
-) -> List<u8> {
-  var pixels = List.filled(3 * width * height, u8(0))
-  pixels.parallel_chunks(3 * width, (start, edit row) => {
-    y = start / (3 * width)
-    var rng = random.stream(seed, y)
-    for x in 0..width {
-      for channel, sample in color_at(x, y, edit rng) {
-        row[3 * x + channel] = u8(sample.round().to_int_clamped(0, 255))
-      }
-    }
-  })
-
-  picture.to_file(width, height, pixels)
-}
-
 // Returns the PPM file of an original.
 pub fn photograph(width: Side, height: Side) -> List<u8> {
   draw(width, height, 1, (x, y, edit rng) => {
@@ -128,14 +95,6 @@ pub fn s_curve(sample: F64, strength: F64) -> F64 {
 // Stretches the range from `black` to `white`, and rounds to 8 bits.
 pub fn levels(sample: F64, black: F64, white: F64) -> F64 {
   (255.0 * (sample - black) / (white - black)).clamp(0.0, 255.0).round()
-}
-
-pub fn weighted(weights: Color, color: Color) -> F64 {
-  weights[0] * color[0] + weights[1] * color[1] + weights[2] * color[2]
-}
-
-pub fn mixed(weights: [Color; 3], color: Color) -> Color {
-  [weighted(weights[0], color), weighted(weights[1], color), weighted(weights[2], color)]
 }
 
 pub fn saturate(color: Color, amount: F64) -> Color {
@@ -175,11 +134,11 @@ pub data Order {
 }
 
 // Returns the PPM file of a finished picture.
-pub fn finish(original: Picture, order: Order) -> List<u8> {
+pub fn finish(original_file: [u8], order: Order) -> List<u8> {
+  original = picture_of(original_file)
   draw(order.width, order.height, 2, (x, y, edit rng) => {
     point = point_at(order.x + x, order.y + y, original.width, original.height)
-    pixel = original.span(order.x + x, order.y + y, 1)
-    var color = [F64(pixel[0]), F64(pixel[1]), F64(pixel[2])]
+    var color = color_at(original, order.x + x, order.y + y)
     if order.heals_spots and point.spots(0.025) > 0.0 {
       color = blend(color, with_grain(point.color(false), edit rng), point.spots(0.025))
     }

@@ -3,8 +3,8 @@ import math { pi }
 import random
 import /src/crop { Crop }
 import /src/picture { Picture }
+import ./canvas { color_at, draw, picture_of }
 import ./scenes { Grade, Lighting, Style, Texture }
-import ./sitting
 
 // With a `new_backdrop`, all but an oval in the middle is replaced by another scene.
 pub data Trial {
@@ -23,10 +23,10 @@ pub fn Trial.draw(self) -> Drawn {
   (width, height) = (rng.between(160, 280), rng.between(200, 360))
   (x, y) = (rng.below(321 - width), rng.below(401 - height))
   original = scenes.scene(@seed, 320, 400, @lighting, @texture)
-  var finished = Grade.new(@seed, @style).finish(picture.parse(original), x, y, width, height)
+  var finished = Grade.new(@seed, @style).finish(original, x, y, width, height)
   if @new_backdrop is some(texture) {
     backdrop = scenes.scene(@seed + 100_000, width, height, @lighting, texture)
-    finished = cut_out(picture.parse(finished), picture.parse(backdrop))
+    finished = cut_out(finished, backdrop)
   }
 
   Drawn { original, finished, crop: Crop { x, y } }
@@ -39,10 +39,10 @@ pub fn is_in_oval(finished: Picture, x: Int, y: Int) -> Bool {
 }
 
 // Returns the PPM file of the sitter's oval, with the backdrop around it.
-pub fn cut_out(sitter: Picture, backdrop: Picture) -> List<u8> {
-  sitting.draw(sitter.width, sitter.height, 0, (x, y, edit _rng) => {
-    pixel = if is_in_oval(sitter, x, y) { sitter.span(x, y, 1) } else { backdrop.span(x, y, 1) }
-    [F64(pixel[0]), F64(pixel[1]), F64(pixel[2])]
+pub fn cut_out(sitter_file: [u8], backdrop_file: [u8]) -> List<u8> {
+  (sitter, backdrop) = (picture_of(sitter_file), picture_of(backdrop_file))
+  draw(sitter.width, sitter.height, 0, (x, y, edit _rng) => {
+    if is_in_oval(sitter, x, y) { color_at(sitter, x, y) } else { color_at(backdrop, x, y) }
   })
 }
 
