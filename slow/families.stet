@@ -7,6 +7,7 @@ import random { Rng }
 import /src/archive { Version }
 import /src/difference
 import /src/picture
+import /src/studio/canvas { Rectangle }
 import /src/studio/handwork
 import /src/studio/scenes { Grade, Lighting, Style, Texture }
 import /src/studio/trials
@@ -20,7 +21,8 @@ fn child_of(parent_file: [u8], edit rng: Rng) -> List<u8> {
   (seed, cut) = (u64(rng.below(1_000_000)), if rng.chance(0.5) { 0 } else { rng.between(1, 30) })
   (width, height) = (parent.width - cut, parent.height - cut)
   style = if rng.chance(0.3) { Style.untouched } else { Style.all[rng.below(Style.all.size)] }
-  file = Grade.new(seed, style).finish(parent_file, cut / 3, cut / 2, width, height)
+  area = Rectangle { x: cut / 3, y: cut / 2, width, height }
+  file = Grade.new(seed, style).finish(parent_file, area)
   if rng.chance(0.75) { return file }
 
   backdrop = scenes.scene(seed, width, height, :even, :smooth)

@@ -1,6 +1,7 @@
 import random
 import ./audit
 import ./crop { Crop }
+import ./studio/canvas { Rectangle, whole_of }
 import ./studio/scenes
 import ./studio/sitting { Look, Order }
 import ./studio/trials
@@ -140,10 +141,10 @@ fn ledger_for(order: Order) -> Ledger {
   pack(original, sitting.finish(original, order)).ledger
 }
 
-const close_up = Order { x: 21, y: 30, width: 192, height: 240 }
+const close_up = Rectangle { x: 21, y: 30, width: 192, height: 240 }
 
 test "a crop alone costs next to nothing" {
-  ledger = ledger_for(close_up)
+  ledger = ledger_for(Order { area: close_up })
   expect ledger.crop == Crop { x: 21, y: 30 }
   expect ledger.file_size <= 150
 }
@@ -151,7 +152,7 @@ test "a crop alone costs next to nothing" {
 // The finished picture has 138,240 bytes.
 test "a change of colors costs little more than its tables" {
   set_time_limit(120s)
-  ledger = ledger_for(Order { ..close_up, look: each(Look.contrast, :warm, :film, :sepia) })
+  ledger = ledger_for(Order { area: close_up, look: each(Look.contrast, :warm, :film, :sepia) })
   totals = ledger.totals()
   expect totals.colors <= 1500 and totals.original + totals.neighbors <= 2000
 }
@@ -166,7 +167,7 @@ test "a tone curve that turns back costs only its tables" {
 test "a new backdrop with the old one's stripes leaves the sitter nearly free" {
   set_time_limit(120s)
   original = scenes.scene(1, 160, 160, :even, :striped)
-  sitter = scenes.Grade.new(1, :curves).finish(original, 0, 0, 160, 160)
+  sitter = scenes.Grade.new(1, :curves).finish(original, whole_of(original))
   backdrop = scenes.scene(2, 160, 160, :even, :striped)
   ledger = pack(original, trials.cut_out(sitter, backdrop)).ledger
 
@@ -176,7 +177,7 @@ test "a new backdrop with the old one's stripes leaves the sitter nearly free" {
 }
 
 test "healed spots cost bytes in their own tiles and nowhere else" {
-  ledger = ledger_for(Order { ..close_up, heals_spots: true })
+  ledger = ledger_for(Order { area: close_up, heals_spots: true })
   costly = ledger.tiles.filter(tile => tile.mode.form is not :exact)
   expect 4 <= costly.size <= 4 * 4
   expect costly.sum(tile => tile.spent) * 10 > ledger.tiles.sum(tile => tile.spent) * 9
@@ -185,7 +186,7 @@ test "healed spots cost bytes in their own tiles and nowhere else" {
 test "a new backdrop costs the same, whatever the old one was" {
   set_time_limit(120s)
   original_file = sitting.photograph(240, 360)
-  order = Order { ..close_up, has_new_backdrop: true }
+  order = Order { area: close_up, has_new_backdrop: true }
   finished = sitting.finish(original_file, order)
 
   // The first 50 columns of these rows are all backdrop, and hold the crop's first column of tiles.

@@ -1,4 +1,5 @@
 import ./difference
+import ./studio/canvas { Rectangle }
 import ./studio/handwork
 import ./studio/sitting { Look, Order }
 
@@ -6,12 +7,12 @@ fn guess(base: [u8], finished: [u8], crop: Crop = Crop { x: 0, y: 0 }) -> F64 {
   bytes(picture.parse(base), crop, picture.parse(finished))
 }
 
-const whole = Order { x: 0, y: 0, width: 80, height: 120 }
+const whole = Rectangle { x: 0, y: 0, width: 80, height: 120 }
 
 test "a plain crop is free, however narrow" {
   base = sitting.photograph(80, 120)
-  order = Order { x: 5, y: 9, width: each(1, 7, 8, 75), height: each(1, 9, 111) }
-  expect guess(base, sitting.finish(base, order), Crop { x: 5, y: 9 }) == 0.0
+  area = Rectangle { x: 5, y: 9, width: each(1, 7, 8, 75), height: each(1, 9, 111) }
+  expect guess(base, handwork.cut(base, area), Crop { x: 5, y: 9 }) == 0.0
 }
 
 test "levels that clip are free, and undoing them isn't" {
@@ -34,12 +35,12 @@ test "a toned picture prefers its master to the original, and away from edges to
   soft = if has_edges {
     sitting.photograph(80, 120)
   } else {
-    sitting.finish(sitting.photograph(300, 300), whole)
+    handwork.cut(sitting.photograph(300, 300), whole)
   }
 
   master = handwork.sharpened(soft)
   toned = [Look.contrast, :warm, :film, :linear_gray].map(look => {
-    sitting.finish(master, Order { ..whole, look })
+    sitting.finish(master, Order { area: whole, look })
   })
 
   for own in toned {

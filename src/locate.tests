@@ -1,4 +1,5 @@
 import random
+import ./studio/canvas { Rectangle }
 import ./studio/scenes { Grade, Style, Texture }
 import ./studio/sitting { Look, Order }
 import ./studio/trials { Trial }
@@ -12,7 +13,8 @@ test "a crop is found under any look, with retouching and a new backdrop" {
   original_file = sitting.photograph(120, 180)
   for look in Look.all {
     (x, y) = (7 * (Int(look) % 5) + 1, 19 - 3 * (Int(look) % 5))
-    order = Order { x, y, width: 85, height: 120, look, heals_spots: true, has_new_backdrop: true }
+    area = Rectangle { x, y, width: 85, height: 120 }
+    order = Order { area, look, heals_spots: true, has_new_backdrop: true }
     expect crop_found(original_file, order) == Crop { x, y }
   }
 }
@@ -20,7 +22,8 @@ test "a crop is found under any look, with retouching and a new backdrop" {
 test "a crop is found in each corner" {
   original_file = sitting.photograph(101, 111)
   (x, y) = (each(0, 20), each(0, 30))
-  expect crop_found(original_file, Order { x, y, width: 81, height: 81 }) == Crop { x, y }
+  area = Rectangle { x, y, width: 81, height: 81 }
+  expect crop_found(original_file, Order { area }) == Crop { x, y }
 }
 
 test "a crop is found among stripes that drown out the rest, and in a negative" {
@@ -31,7 +34,8 @@ test "a crop is found among stripes that drown out the rest, and in a negative" 
   )
   original_file = scenes.scene(each(u64(8), 72), 160, 200, :flat, texture)
   original = picture.parse(original_file)
-  finished_file = Grade.new(1, style).finish(original_file, 27, 41, 100, 120)
+  area = Rectangle { x: 27, y: 41, width: 100, height: 120 }
+  finished_file = Grade.new(1, style).finish(original_file, area)
   expect find_crop(original, picture.parse(finished_file)) == Crop { x: 27, y: 41 }
 }
 
@@ -61,7 +65,7 @@ type Offset = Int where 0 <= it <= 12
 test "a small crop of pure noise is found" (seed: u8, x: Offset, y: Offset, extra: Offset) {
   var rng = random.new(seed)
   original_file = picture.to_file(36, 24, rng.bytes(3 * 36 * 24))
-  order = Order { x, y, width: 12 + extra, height: 12, look: :contrast }
+  order = Order { area: Rectangle { x, y, width: 12 + extra, height: 12 }, look: :contrast }
   expect crop_found(original_file, order) == Crop { x, y }
 }
 

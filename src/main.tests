@@ -7,8 +7,9 @@ import server/scenarios {
 import ./catalog { Catalog, Entry }
 import ./container
 import ./samples
+import ./studio/canvas { Rectangle }
 import ./studio/handwork { cut, duotone, shaded, with_curve }
-import ./studio/sitting { Order }
+import ./studio/sitting
 
 const original_file = "P6 3 2 255\nabcdefghijklmnopqr"
 const finished_file = "P6 # cropped\n2 2 255\ndefghimnoXYZ"
@@ -106,13 +107,13 @@ fn with_new_sky(scene: fn()) {
 // Archives three everyday edits of a drawn original as old.rpa. new.ppm is a fourth version.
 fn with_everyday_edits(scene: fn()) {
   original = sitting.photograph(28, 26)
-  close = cut(original, Order { x: 4, y: 3, width: 20, height: 20 })
+  close = cut(original, Rectangle { x: 4, y: 3, width: 20, height: 20 })
   scenarios.run(main, autostart: false, () => {
     write_file("o.ppm", original)
     write_file("done/face.ppm", shaded(original, :light_box))
     write_file("done/corners.ppm", shaded(with_curve(original, :gamma), :dark_corners))
     write_file("done/duotone.ppm", duotone(close, [0.0, 0.0, 128.0], [255.0, 215.0, 0.0]))
-    write_file("new.ppm", cut(original, Order { x: 5, y: 2, width: 20, height: 22 }))
+    write_file("new.ppm", cut(original, Rectangle { x: 5, y: 2, width: 20, height: 22 }))
     versions = "done/face.ppm done/corners.ppm done/duotone.ppm"
     expect run_command("archive o.ppm {versions} -o old.rpa") == CommandResult {}
     scene()

@@ -1,3 +1,4 @@
+import ./studio/canvas { whole_of }
 import ./studio/handwork { duotone }
 import ./studio/scenes { Grade, Style, Texture }
 import ./studio/trials { Trial }
@@ -14,7 +15,7 @@ test "a channel that runs against another is inverted" {
 test "other adjustments, and a single pixel, are seen as they are" {
   scene = scenes.scene(1, 20, 20, :even, each(Texture.all))
   for style in Style.all {
-    expect masks_of(Grade.new(1, style).finish(scene, 0, 0, 20, 20)) == [0, 0, 0]
+    expect masks_of(Grade.new(1, style).finish(scene, whole_of(scene))) == [0, 0, 0]
   }
 
   expect masks_of("P6 1 1 255\nabc") == [0, 0, 0]

@@ -1,3 +1,4 @@
+import ./studio/canvas { Rectangle }
 import ./studio/scenes { Grade }
 
 test "versions are found in each other, whether or not they're in the original" {
@@ -5,7 +6,7 @@ test "versions are found in each other, whether or not they're in the original" 
   scene_files = [100, 120, 110].map(side => scenes.scene(u64(side), side, side, :even, :fine_grain))
   cuts = [(2, 3, 95, 96), (20, 10, 60, 70), (25, 30, 40, 40)]
   files = scene_files.flat_map(scene => cuts.map(((x, y, width, height)) => {
-    Grade.new(u64(x), :curves).finish(scene, x, y, width, height)
+    Grade.new(u64(x), :curves).finish(scene, Rectangle { x, y, width, height })
   }))
 
   (original, versions) = (picture.parse(scene_files[0]), files.map(file => picture.parse(file)))

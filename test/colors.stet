@@ -6,6 +6,7 @@ import /src/crop { Crop }
 import /src/learn
 import /src/pairs
 import /src/picture { Picture }
+import /src/studio/canvas { whole_of }
 import /src/studio/scenes { Grade, Lighting, Style, Texture }
 import /src/studio/trials
 
@@ -23,7 +24,7 @@ table Edit  | style: Style {
 }
 
 fn Edit.apply(self, seed: u64, original: [u8]) -> List<u8> {
-  var file = Grade.new(seed, @style).finish(original, 0, 0, width, height)
+  var file = Grade.new(seed, @style).finish(original, whole_of(original))
   if self is :solarized {
     // The curve turns back in the middle of the picture's own range.
     edit pixels = file.last_items(3 * width * height)

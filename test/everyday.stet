@@ -4,14 +4,15 @@ import /src/archive { Version }
 import /src/catalog
 import /src/crop { Crop }
 import /src/difference
+import /src/studio/canvas { Rectangle }
 import /src/studio/handwork { Curve, cut, duotone, moved, shaded, sharpened, with_curve }
-import /src/studio/sitting { Order }
+import /src/studio/sitting
 
 // Lengths are `scale` times those for 1000 x 1500, and the limits grow with the area.
 data Checks { scale: Int, original: List<u8>, faults: List<Text> = [] }
 
-fn Checks.order(self, x: Int, y: Int, width: Int, height: Int) -> Order {
-  Order { x: @scale * x, y: @scale * y, width: @scale * width, height: @scale * height }
+fn Checks.area(self, x: Int, y: Int, width: Int, height: Int) -> Rectangle {
+  Rectangle { x: @scale * x, y: @scale * y, width: @scale * width, height: @scale * height }
 }
 
 fn Checks.under(edit self, limit: Int, name: Str, finished: [u8]) {
@@ -22,7 +23,7 @@ fn Checks.under(edit self, limit: Int, name: Str, finished: [u8]) {
 fn Checks.corners(edit self) {
   for curve in Curve.all {
     curved = with_curve(@original, curve)
-    close = cut(curved, @order(90, 115, 800, 1000))
+    close = cut(curved, @area(90, 115, 800, 1000))
     @under(200_000, "{curve} with dark corners", shaded(curved, :dark_corners))
     @under(110_000, "a cut of {curve} with dark corners", shaded(close, :dark_corners))
   }
@@ -38,8 +39,8 @@ fn Checks.face(edit self) {
 }
 
 fn Checks.moved_head(edit self) {
-  master = sharpened(moved(@original, @order(200, 200, 600, 700), 12 * @scale, 0))
-  head = cut(master, @order(250, 250, 500, 600))
+  master = sharpened(moved(@original, @area(200, 200, 600, 700), 12 * @scale, 0))
+  head = cut(master, @area(250, 250, 500, 600))
   kept = archive.make(@original, [
     Version { name: "head".bytes, file: head },
     Version { name: "master".bytes, file: master },
@@ -57,11 +58,11 @@ fn Checks.school_colors(edit self) {
     ("blue to red", [0.0, 0.0, 255.0], [255.0, 0.0, 0.0]),
   ] {
     toned = duotone(@original, black, white)
-    for order in [@order(0, 0, 1000, 1500), @order(90, 115, 800, 1000)] {
-      finished = cut(toned, order)
+    for area in [@area(0, 0, 1000, 1500), @area(90, 115, 800, 1000)] {
+      finished = cut(toned, area)
       ledger = difference.pack(@original, finished).ledger
       alone = difference.encode("P6 1 1 255\nabc", finished).size
-      if ledger.crop != (Crop { x: order.x, y: order.y }) { @faults.push("{name} loses its crop") }
+      if ledger.crop != (Crop { x: area.x, y: area.y }) { @faults.push("{name} loses its crop") }
       if 100 * ledger.file_size >= 4 * alone {
         @faults.push("{name} takes {ledger.file_size} bytes, and {alone} alone")
       }

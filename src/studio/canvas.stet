@@ -25,6 +25,14 @@ pub fn mixed(weights: [Color; 3], color: Color) -> Color {
   [weighted(weights[0], color), weighted(weights[1], color), weighted(weights[2], color)]
 }
 
+// Part of a picture, whose top left pixel is (x, y).
+pub data Rectangle { x: Size, y: Size, width: Side, height: Side }
+
+pub fn whole_of(file: [u8]) -> Rectangle {
+  whole = picture_of(file)
+  Rectangle { x: 0, y: 0, width: whole.width, height: whole.height }
+}
+
 pub fn picture_of(file: [u8]) -> Picture {
   picture.parse(file) catch _ { panic("it's a picture") }
 }

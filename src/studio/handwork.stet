@@ -1,7 +1,7 @@
 // Everyday edits of a picture. They share none of the coder's arithmetic.
 import /src/picture { Picture }
-import ./canvas { Color, blend, color_at, draw, per_channel, picture_of }
-import ./sitting { Order, s_curve, saturate }
+import ./canvas { Color, Rectangle, blend, color_at, draw, per_channel, picture_of }
+import ./sitting { s_curve, saturate }
 
 // `change` also gets the pixel's place, from 0 to 1 each way.
 fn redraw(file: [u8], change: pure fn(Color, F64, F64) -> Color) -> List<u8> {
@@ -11,7 +11,7 @@ fn redraw(file: [u8], change: pure fn(Color, F64, F64) -> Color) -> List<u8> {
   })
 }
 
-pub fn cut(file: [u8], area: Order) -> List<u8> {
+pub fn cut(file: [u8], area: Rectangle) -> List<u8> {
   whole = picture_of(file)
   draw(area.width, area.height, 0, (x, y, edit _rng) => color_at(whole, area.x + x, area.y + y))
 }
@@ -31,7 +31,7 @@ fn nearest_color(from: Picture, x: Int, y: Int) -> Color {
 }
 
 // Gives each pixel of the area the color that's `across` to its right and `down` below it.
-pub fn moved(file: [u8], area: Order, across: Int, down: Int) -> List<u8> {
+pub fn moved(file: [u8], area: Rectangle, across: Int, down: Int) -> List<u8> {
   before = picture_of(file)
   draw(before.width, before.height, 0, (x, y, edit _rng) => {
     is_inside = area.x <= x < area.x + area.width and area.y <= y < area.y + area.height

@@ -2,6 +2,7 @@
 import cli
 import io
 import /src/picture
+import ./canvas { Rectangle }
 import ./handwork
 import ./products
 import ./sitting { Order }
@@ -25,14 +26,14 @@ fn main() -> u8 {
   io.make_folders(folder)
   io.save("{folder}/original.ppm", original, durable: false)
 
-  whole = Order { x: 0, y: 0, width, height }
-  close = Order { x: width / 11, y: height / 13, width: 4 * width / 5, height: 2 * height / 3 }
-  retouched = Order { ..close, look: :warm, heals_spots: true }
+  whole = Rectangle { x: 0, y: 0, width, height }
+  close = Rectangle { x: width / 11, y: height / 13, width: 4 * width / 5, height: 2 * height / 3 }
+  retouched = Order { area: close, look: :warm, heals_spots: true }
   orders = [
-    ("proof", Order { ..whole, look: :contrast }),
+    ("proof", Order { area: whole, look: :contrast }),
     ("retouched", retouched),
-    ("sepia", Order { ..close, look: :sepia, heals_spots: true }),
-    ("backdrop", Order { ..close, look: :film, heals_spots: true, has_new_backdrop: true }),
+    ("sepia", Order { area: close, look: :sepia, heals_spots: true }),
+    ("backdrop", Order { area: close, look: :film, heals_spots: true, has_new_backdrop: true }),
   ]
   for (name, order) in orders {
     io.save("{folder}/{name}.ppm", sitting.finish(original, order), durable: false)
@@ -52,7 +53,7 @@ fn save_products(folder: Path, original: [u8], retouched: Order) {
   }
 
   for number in 1..=14 {
-    file = products.with_backdrop(original, master, retouched.x, retouched.y, u64(number))
+    file = products.with_backdrop(original, master, retouched.area.x, retouched.area.y, u64(number))
     io.save("{folder}/backdrop{number.zero_pad(2)}.ppm", file, durable: false)
   }
 }

@@ -1,18 +1,18 @@
 // Cuts and tones a master into a lab's products.
 import random
-import ./canvas { blend, color_at, draw, per_channel, picture_of }
+import ./canvas { Rectangle, blend, color_at, draw, per_channel, picture_of, whole_of }
 import ./sitting { Order }
 
 // Two crops, a gray and a sepia, with their names.
-pub fn orders(master_file: [u8]) -> List<(Text, Order)> {
-  master = picture_of(master_file)
-  (width, height) = (master.width, master.height)
-  whole = Order { x: 0, y: 0, width, height }
+pub fn orders(master: [u8]) -> List<(Text, Order)> {
+  whole = whole_of(master)
+  (width, height) = (whole.width, whole.height)
+  head = Rectangle { x: width / 7, y: height / 23, width: 7 * width / 10, height: 4 * height / 5 }
   [
-    ("5x7", Order { ..whole, x: width / 20, width: 9 * width / 10 }),
-    ("head", Order { x: width / 7, y: height / 23, width: 7 * width / 10, height: 4 * height / 5 }),
-    ("gray", Order { ..whole, look: :linear_gray }),
-    ("sepia", Order { ..whole, look: :sepia }),
+    ("5x7", Order { area: Rectangle { ..whole, x: width / 20, width: 9 * width / 10 } }),
+    ("head", Order { area: head }),
+    ("gray", Order { area: whole, look: :linear_gray }),
+    ("sepia", Order { area: whole, look: :sepia }),
   ]
 }
 

@@ -2,7 +2,9 @@
 // its few looks. It shares none of the coder's arithmetic.
 import random { Rng }
 import /src/picture { Side }
-import ./canvas { Color, blend, color_at, draw, mixed, per_channel, picture_of, weighted }
+import ./canvas {
+  Color, Rectangle, blend, color_at, draw, mixed, per_channel, picture_of, weighted,
+}
 import ./profiles { Conversion, in_linear_light }
 import ./sitting { levels, s_curve, saturate }
 
@@ -160,14 +162,9 @@ fn Grade.apply(self, color: Color) -> Color {
 }
 
 // Returns the PPM file of a rectangle of the original, with its colors adjusted.
-pub fn Grade.finish(
-  self,
-  original_file: [u8],
-  left: Size,
-  top: Size,
-  width: Side,
-  height: Side,
-) -> List<u8> {
+pub fn Grade.finish(self, original_file: [u8], area: Rectangle) -> List<u8> {
   original = picture_of(original_file)
-  draw(width, height, 0, (x, y, edit _rng) => @apply(color_at(original, left + x, top + y)))
+  draw(area.width, area.height, 0, (x, y, edit _rng) => {
+    @apply(color_at(original, area.x + x, area.y + y))
+  })
 }

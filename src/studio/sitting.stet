@@ -2,7 +2,7 @@
 // and shares none of the coder's arithmetic.
 import random
 import /src/picture { Picture, Side }
-import ./canvas { Color, blend, color_at, draw, per_channel, picture_of }
+import ./canvas { Color, Rectangle, blend, color_at, draw, per_channel, picture_of }
 import ./profiles { Conversion, in_linear_light }
 
 // A place in the portrait. y runs from 0 at the top to 1, and x is 0 in the middle.
@@ -124,10 +124,7 @@ fn Look.apply(self, color: Color) -> Color {
 
 // What a family ordered: a rectangle of the original, and the work to do on it.
 pub data Order {
-  x: Size,
-  y: Size,
-  width: Side,
-  height: Side,
+  area: Rectangle,
   look: Look = :as_shot,
   heals_spots: Bool = false,
   has_new_backdrop: Bool = false,
@@ -135,10 +132,10 @@ pub data Order {
 
 // Returns the PPM file of a finished picture.
 pub fn finish(original_file: [u8], order: Order) -> List<u8> {
-  original = picture_of(original_file)
-  draw(order.width, order.height, 2, (x, y, edit rng) => {
-    point = point_at(order.x + x, order.y + y, original.width, original.height)
-    var color = color_at(original, order.x + x, order.y + y)
+  (original, area) = (picture_of(original_file), order.area)
+  draw(area.width, area.height, 2, (x, y, edit rng) => {
+    point = point_at(area.x + x, area.y + y, original.width, original.height)
+    var color = color_at(original, area.x + x, area.y + y)
     if order.heals_spots and point.spots(0.025) > 0.0 {
       color = blend(color, with_grain(point.color(false), edit rng), point.spots(0.025))
     }

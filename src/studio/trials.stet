@@ -3,7 +3,7 @@ import math { pi }
 import random
 import /src/crop { Crop }
 import /src/picture { Picture }
-import ./canvas { color_at, draw, picture_of }
+import ./canvas { Rectangle, color_at, draw, picture_of }
 import ./scenes { Grade, Lighting, Style, Texture }
 
 // With a `new_backdrop`, all but an oval in the middle is replaced by another scene.
@@ -23,7 +23,7 @@ pub fn Trial.draw(self) -> Drawn {
   (width, height) = (rng.between(160, 280), rng.between(200, 360))
   (x, y) = (rng.below(321 - width), rng.below(401 - height))
   original = scenes.scene(@seed, 320, 400, @lighting, @texture)
-  var finished = Grade.new(@seed, @style).finish(original, x, y, width, height)
+  var finished = Grade.new(@seed, @style).finish(original, Rectangle { x, y, width, height })
   if @new_backdrop is some(texture) {
     backdrop = scenes.scene(@seed + 100_000, width, height, @lighting, texture)
     finished = cut_out(finished, backdrop)
