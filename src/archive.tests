@@ -1,9 +1,5 @@
 import random
-
-fn noisy_file(seed: u8, width: picture.Side, height: picture.Side) -> List<u8> {
-  var rng = random.new(seed)
-  picture.to_file(width, height, rng.bytes(3 * width * height))
-}
+import ./helpers { noisy_file }
 
 fn named(name: Str, file: [u8]) -> Version { Version { name: name.bytes, file } }
 

@@ -1,4 +1,5 @@
 import ./container { Contents }
+import ./helpers { sealed }
 
 // A difference file of 42 bytes.
 fn stub() -> List<u8> {
@@ -19,8 +20,6 @@ fn file_of(versions: [(Str, Base)]) -> List<u8> {
 }
 
 fn sample_file() -> List<u8> { file_of([("a", 1), ("bc", none)]) }
-
-fn sealed(body: [u8]) -> List<u8> { concat([body, xxh.xxh64(body, 0).le_bytes()]) }
 
 test "the layout, worked by hand" {
   (first, second) = (concat([[1], "a", [2, 42], stub()]), concat([[2], "bc", [0, 42], stub()]))

@@ -1,3 +1,5 @@
+import ./helpers { sealed }
+
 fn sample_file() -> List<u8> {
   bands: List<[u8]> = ["one".bytes, "two".bytes]
   crop = Crop { x: 300, y: 5 }
@@ -10,8 +12,6 @@ fn sample_file() -> List<u8> {
     bands,
   }.to_file()
 }
-
-fn sealed(body: [u8]) -> List<u8> { concat([body, xxh.xxh64(body, 0).le_bytes()]) }
 
 test "the layout, worked by hand" {
   checksums = concat([u64(1).le_bytes(), u64(2).le_bytes()])

@@ -1,15 +1,11 @@
 import random
 import ./audit
 import ./crop { Crop }
+import ./helpers { noisy_file }
 import ./studio/canvas { Rectangle, whole_of }
 import ./studio/scenes
 import ./studio/sitting { Look, Order }
 import ./studio/trials
-
-fn noisy_file(seed: u8, width: picture.Side, height: picture.Side) -> List<u8> {
-  var rng = random.new(seed)
-  picture.to_file(width, height, rng.bytes(3 * width * height))
-}
 
 fn round_trip(original: [u8], finished: [u8]) -> List<u8> {
   unpack(original, pack(original, finished).file).finished_file
