@@ -9,6 +9,7 @@ import /src/picture { Picture }
 import /src/studio/canvas { whole_of }
 import /src/studio/scenes { Grade, Lighting, Style, Texture }
 import /src/studio/trials
+import ./harness
 
 const width = 240
 const height = 300
@@ -61,7 +62,7 @@ table max_misses(change: Edit, texture: Texture, new_texture: Texture) -> Int {
 }
 
 fn main() -> u8 {
-  var exit_code: u8 = 0, seed = u64(0)
+  var faults = List<Text>(), seed = u64(0)
   for lighting in Lighting.all {
     for texture in Texture.all {
       for new_texture in Texture.all {
@@ -77,15 +78,12 @@ fn main() -> u8 {
 
         for (change, outcome) in results {
           if outcome is some(misses) and misses > max_misses(change, texture, new_texture) {
-            Console.print(
-              "{change}, {lighting}, {texture} on {new_texture}: {misses} in 1,000 wrong"
-            )
-            exit_code = 1
+            faults.push("{change}, {lighting}, {texture} on {new_texture}: {misses} in 1,000 wrong")
           }
         }
       }
     }
   }
 
-  exit_code
+  harness.report(faults)
 }

@@ -3,6 +3,7 @@ import parallel
 import /src/difference
 import /src/studio/scenes { Lighting, Style, Texture }
 import /src/studio/trials { Trial }
+import ./harness
 
 // `tiles` is in thousandths of what the finished picture takes with no original to lean on.
 data Cost { is_crop_found: Bool, colors: Int, tiles: Int }
@@ -10,12 +11,11 @@ data Cost { is_crop_found: Bool, colors: Int, tiles: Int }
 fn cost_of(trial: Trial) -> Cost {
   drawn = trial.draw()
   ledger = difference.pack(drawn.original, drawn.finished).ledger
-  alone = difference.pack("P6 1 1 255\nabc", drawn.finished).file.size
   totals = ledger.totals()
   Cost {
     is_crop_found: ledger.crop == drawn.crop,
     colors: totals.colors,
-    tiles: 1000 * (totals.original + totals.neighbors) / alone,
+    tiles: 1000 * (totals.original + totals.neighbors) / harness.size_alone(drawn.finished),
   }
 }
 
@@ -66,7 +66,5 @@ fn faults(style: Style) -> List<Text> {
 }
 
 fn main() -> u8 {
-  all_faults = parallel.map(Style.all, style => faults(style)).flat_map(found => found)
-  for fault in all_faults { Console.print(fault) }
-  if all_faults.is_empty() { 0 } else { 1 }
+  harness.report(parallel.map(Style.all, style => faults(style)).flat_map(found => found))
 }

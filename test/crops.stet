@@ -2,6 +2,7 @@
 import /src/locate
 import /src/picture
 import /src/studio/trials
+import ./harness
 
 // The seeds of scenes with a new backdrop, where posterizing has also wiped out most of the
 // sitter's grain, or in the last five, clipping has. README.md has that limit. Remove a seed if
@@ -12,16 +13,15 @@ const known_misses = [
 ]
 
 fn main() -> u8 {
-  var exit_code: u8 = 0
+  var faults = List<Text>()
   for trial in trials.all() {
     drawn = trial.draw()
     found = locate.find_crop(picture.parse(drawn.original), picture.parse(drawn.finished))
     is_missed = found != drawn.crop
     if is_missed != known_misses.has(Int(trial.seed)) {
-      Console.print("{if is_missed { "missed" } else { "no longer missed" }}: {trial}")
-      exit_code = 1
+      faults.push("{if is_missed { "missed" } else { "no longer missed" }}: {trial}")
     }
   }
 
-  exit_code
+  harness.report(faults)
 }

@@ -7,6 +7,7 @@ import /src/difference
 import /src/studio/canvas { Rectangle }
 import /src/studio/handwork { cut, moved, sharpened }
 import /src/studio/scenes { Lighting, Texture }
+import ./harness
 
 const width = 320
 const height = 400
@@ -48,10 +49,6 @@ fn faults(seed: Int) -> List<Text> {
 }
 
 fn main() -> u8 {
-  // slow/edits.sh asks for all of the scenes.
-  step = if Env.args().is_empty() { 7 } else { 1 }
-  seeds = List.filled_by(16, seed => seed).filter(seed => seed % step == 0)
-  all_faults = parallel.map(seeds, seed => faults(seed)).flat_map(found => found)
-  for fault in all_faults { Console.print(fault) }
-  if all_faults.is_empty() { 0 } else { 1 }
+  seeds = harness.to_run(List.filled_by(16, seed => seed), seed => seed % 7 == 0)
+  harness.report(parallel.map(seeds, seed => faults(seed)).flat_map(found => found))
 }

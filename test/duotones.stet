@@ -8,6 +8,7 @@ import /src/picture
 import /src/studio/handwork { duotone }
 import /src/studio/scenes { Lighting, Texture }
 import /src/studio/trials { Trial }
+import ./harness
 
 // The most that the tiles may take, as a share of what the picture does with no original. A
 // smooth scene takes so little alone that its share is larger, even if every channel rises.
@@ -33,7 +34,7 @@ fn faults(seed: Int) -> List<Text> {
   (uncut, finished) = (duotone(drawn.original, black, white), duotone(drawn.finished, black, white))
   ledger = difference.pack(drawn.original, finished).ledger
   tiles = ledger.totals().original + ledger.totals().neighbors
-  alone = difference.encode("P6 1 1 255\nabc", finished).size
+  alone = harness.size_alone(finished)
 
   var found = List<Text>()
   if ledger.crop != drawn.crop { found.push("is missed in the original") }
@@ -49,10 +50,6 @@ fn faults(seed: Int) -> List<Text> {
 }
 
 fn main() -> u8 {
-  // slow/edits.sh asks for all of the scenes.
-  step = if Env.args().is_empty() { 7 } else { 1 }
-  seeds = List.filled_by(3 * 27, seed => seed).filter(seed => seed % step == 0)
-  all_faults = parallel.map(seeds, seed => faults(seed)).flat_map(found => found)
-  for fault in all_faults { Console.print(fault) }
-  if all_faults.is_empty() { 0 } else { 1 }
+  seeds = harness.to_run(List.filled_by(3 * 27, seed => seed), seed => seed % 7 == 0)
+  harness.report(parallel.map(seeds, seed => faults(seed)).flat_map(found => found))
 }

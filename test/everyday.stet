@@ -1,12 +1,13 @@
-// Checks the owner's limits for everyday edits of the studio's original, at its usual size and at
-// 24 megapixels.
+// Checks the owner's limits for color adjustments and everyday edits of the studio's original, at
+// its usual size and at 24 megapixels.
 import /src/archive { Version }
 import /src/catalog
 import /src/crop { Crop }
 import /src/difference
 import /src/studio/canvas { Rectangle }
 import /src/studio/handwork { Curve, cut, duotone, moved, shaded, sharpened, with_curve }
-import /src/studio/sitting
+import /src/studio/sitting { Look, Order }
+import ./harness
 
 // Lengths are `scale` times those for 1000 x 1500, and the limits grow with the area.
 data Checks { scale: Int, original: List<u8>, faults: List<Text> = [] }
@@ -18,6 +19,23 @@ fn Checks.area(self, x: Int, y: Int, width: Int, height: Int) -> Rectangle {
 fn Checks.under(edit self, limit: Int, name: Str, finished: [u8]) {
   size = difference.pack(@original, finished).file.size
   if size >= @scale * @scale * limit { @faults.push("{name} takes {size} bytes") }
+}
+
+// The difference of this area has to be under 4% of its size alone.
+fn Checks.nearly_free(edit self, name: Str, area: Rectangle, finished: [u8]) {
+  (ledger, alone) = (difference.pack(@original, finished).ledger, harness.size_alone(finished))
+  if ledger.crop != (Crop { x: area.x, y: area.y }) { @faults.push("{name} loses its crop") }
+  if 100 * ledger.file_size >= 4 * alone {
+    @faults.push("{name} takes {ledger.file_size} bytes, and {alone} alone")
+  }
+}
+
+// A color profile, two mixes in linear light, and levels that clip.
+fn Checks.looks(edit self) {
+  area = @area(0, 0, 1000, 1500)
+  for look in [Look.converted, :linear_vivid, :linear_gray, :punchy] {
+    @nearly_free("{look}", area, sitting.finish(@original, Order { area, look }))
+  }
 }
 
 fn Checks.corners(edit self) {
@@ -59,33 +77,26 @@ fn Checks.school_colors(edit self) {
   ] {
     toned = duotone(@original, black, white)
     for area in [@area(0, 0, 1000, 1500), @area(90, 115, 800, 1000)] {
-      finished = cut(toned, area)
-      ledger = difference.pack(@original, finished).ledger
-      alone = difference.encode("P6 1 1 255\nabc", finished).size
-      if ledger.crop != (Crop { x: area.x, y: area.y }) { @faults.push("{name} loses its crop") }
-      if 100 * ledger.file_size >= 4 * alone {
-        @faults.push("{name} takes {ledger.file_size} bytes, and {alone} alone")
-      }
+      @nearly_free(name, area, cut(toned, area))
     }
   }
 }
 
-fn main() -> u8 {
-  var exit_code: u8 = 0
-  for scale in [1, 4] {
-    // slow/edits.sh asks for both sizes.
-    if scale > 1 and Env.args().is_empty() { continue }
+type Group = looks | corners | face | moved_head | school_colors
 
-    var checks = Checks { scale, original: sitting.photograph(1000 * scale, 1500 * scale) }
-    checks.corners()
-    checks.face()
-    checks.moved_head()
-    checks.school_colors()
-    for fault in checks.faults {
-      Console.print("at scale {scale}, {fault}")
-      exit_code = 1
+fn faults(scale: Int) -> List<Text> {
+  var checks = Checks { scale, original: sitting.photograph(1000 * scale, 1500 * scale) }
+  for group in harness.to_run(Group.all, group => scale == 1 or group is :looks) {
+    match group {
+      :looks => checks.looks()
+      :corners => checks.corners()
+      :face => checks.face()
+      :moved_head => checks.moved_head()
+      :school_colors => checks.school_colors()
     }
   }
 
-  exit_code
+  checks.faults.map(fault => "at scale {scale}, {fault}")
 }
+
+fn main() -> u8 { harness.report(faults(1) + faults(4)) }

@@ -9,6 +9,7 @@ import /src/picture { Picture }
 import /src/studio/handwork { Shading }
 import /src/studio/scenes { Lighting, Style, Texture }
 import /src/studio/trials { Trial }
+import ./harness
 
 // What the tiles take against the picture as it was just before, with nothing to learn.
 fn bytes_for_shading(before: Picture, after: Picture) -> Int {
@@ -22,36 +23,32 @@ fn bytes_for_shading(before: Picture, after: Picture) -> Int {
   total
 }
 
+fn faults(trial: Trial) -> List<Text> {
+  drawn = trial.draw()
+  unshaded = difference.pack(drawn.original, drawn.finished).file.size
+  results = parallel.map(Shading.all, shading => {
+    finished = handwork.shaded(drawn.finished, shading)
+    apart = unshaded + bytes_for_shading(picture.parse(drawn.finished), picture.parse(finished))
+    (shading, difference.pack(drawn.original, finished).file.size, apart)
+  })
+
+  // A scene with no grain shows less of its curves, and takes up to 11% more.
+  results.filter_map(((shading, size, apart)) => {
+    if size <= apart + apart / 8 { return none }
+    "{trial} with {shading} takes {size} bytes, and {apart} apart"
+  })
+}
+
 fn main() -> u8 {
-  var exit_code: u8 = 0, seed = u64(0)
+  var all = List<Trial>()
   for style in [Style.untouched, :curves, :negative] {
     for lighting in Lighting.all {
       for texture in Texture.all {
-        seed += 1
-
-        // slow/edits.sh asks for all of the scenes.
-        if seed % 5 != 3 and Env.args().is_empty() { continue }
-
-        trial = Trial { seed, style, lighting, texture }
-        drawn = trial.draw()
-        unshaded = difference.pack(drawn.original, drawn.finished).file.size
-        results = parallel.map(Shading.all, shading => {
-          finished = handwork.shaded(drawn.finished, shading)
-          apart =
-            unshaded + bytes_for_shading(picture.parse(drawn.finished), picture.parse(finished))
-          (shading, difference.pack(drawn.original, finished).file.size, apart)
-        })
-
-        for (shading, size, apart) in results {
-          // A scene with no grain shows less of its curves, and takes up to 11% more.
-          if size > apart + apart / 8 {
-            Console.print("{trial} with {shading} takes {size} bytes, and {apart} apart")
-            exit_code = 1
-          }
-        }
+        all.push(Trial { seed: u64(all.size + 1), style, lighting, texture })
       }
     }
   }
 
-  exit_code
+  chosen = harness.to_run(all, trial => trial.seed % 5 == 3)
+  harness.report(chosen.flat_map(trial => faults(trial)))
 }
