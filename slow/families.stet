@@ -11,9 +11,17 @@ import /src/studio/canvas { Rectangle }
 import /src/studio/handwork
 import /src/studio/scenes { Grade, Lighting, Style, Texture }
 import /src/studio/trials
+import /test/harness
 
 const family_count = 96
 const family_size = 10
+
+// These are percentages of the size by hand. Only the known misses may reach `miss`, and the owner
+// has accepted those.
+const max_usual = 100
+const miss = 105
+const max_worst = 115
+const known_misses = [27, 30, 49, 53]
 
 // Returns a crop of the parent, perhaps with new colors or a new backdrop.
 fn child_of(parent_file: [u8], edit rng: Rng) -> List<u8> {
@@ -52,9 +60,18 @@ fn percent(number: Int) -> Int {
 }
 
 fn main() -> u8 {
-  percents = parallel.filled_by(family_count, number => percent(number)).sorted()
-  (usual, worst) = (percents[family_count / 2], percents[family_count - 1])
-  misses = percents.count(share => share >= 105)
-  Console.print("{usual}% of the size by hand, {worst}% at worst, and {misses} of 105% or more")
-  if usual <= 100 and worst <= 115 and misses <= 3 { 0 } else { 1 }
+  percents = parallel.filled_by(family_count, number => percent(number))
+  sorted = percents.sorted()
+  (usual, worst) = (sorted[family_count / 2], sorted[family_count - 1])
+  Console.print("{usual}% of the size by hand, and {worst}% at worst")
+
+  var faults = List<Text>()
+  if usual > max_usual { faults.push("the usual family takes {usual}%") }
+  for number, share in percents {
+    if share > max_worst or (share >= miss and not known_misses.has(number)) {
+      faults.push("family {number} takes {share}%")
+    }
+  }
+
+  harness.report(faults)
 }
