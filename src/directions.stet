@@ -19,11 +19,7 @@ pub fn learn_upright(evidence: Evidence, learn: fn(Evidence) -> Candidate) -> Ca
   few_errors = F64(evidence.pixel_count) / pixels_per_byte_of_sure_duotone
   if duotone is some(sure) and sure.bytes_for_errors() < few_errors { return sure }
 
-  one_way = if is_negative(evidence.pairs()) {
-    as_negative(evidence, learn)
-  } else {
-    learn(evidence)
-  }
+  one_way = if is_negative(evidence) { as_negative(evidence, learn) } else { learn(evidence) }
 
   if duotone is some(doubtful) and doubtful.bytes < max_share_of_doubtful_duotone * one_way.bytes {
     return doubtful
@@ -80,13 +76,19 @@ fn first_square(block: Block, shade: fn(Pair) -> Shade) -> Int {
 
 // Whether the original's brighter pixels tend to be the finished picture's darker ones. Clipping a
 // channel can give that impression, so the channels have to bear it out one by one too.
-fn is_negative(pairs: [Pair]) -> Bool {
-  trend(pairs, pixel => Int(mono.brightness(pixel, 0, [0; 3]))) < 0.0
-    and [0, 1, 2].sum(channel => trend(pairs, pixel => Int(pixel[channel]))) < 0.0
+fn is_negative(evidence: Evidence) -> Bool {
+  trend(evidence, pixel => Int(mono.brightness(pixel, 0, [0; 3]))) < 0.0
+    and [0, 1, 2].sum(channel => trend(evidence, pixel => Int(pixel[channel]))) < 0.0
 }
 
 // Returns a multiple of the covariance between a measure of the two pictures' pixels.
-fn trend(pairs: [Pair], measure: fn([u8; 3]) -> Int) -> F64 {
-  mean = F64(pairs.sum(pair => measure(pair.original))) / F64(pairs.size)
-  pairs.sum(pair => (F64(measure(pair.original)) - mean) * F64(measure(pair.finished)))
+fn trend(evidence: Evidence, measure: fn([u8; 3]) -> Int) -> F64 {
+  var total = 0, products = 0.0
+  evidence.each_pair(pair => { total += measure(pair.original) })
+  mean = F64(total) / F64(evidence.pair_count())
+  evidence.each_pair(pair => {
+    products += (F64(measure(pair.original)) - mean) * F64(measure(pair.finished))
+  })
+
+  products
 }

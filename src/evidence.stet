@@ -14,6 +14,15 @@ pub data Evidence { patches: List<Patch>, loose: List<Pair>, pixel_count: Size }
 pub fn Evidence.pair_count(self) -> Size { patch_size * @patches.size + @loose.size }
 
 // For work that takes each pair by itself. Those of the patches come first.
+pub fn Evidence.each_pair(self, visit: fn(Pair)) {
+  for patch in @patches {
+    for pair in patch { visit(pair) }
+  }
+
+  for pair in @loose { visit(pair) }
+}
+
+// Copies them into one list, as a fit needs them.
 pub fn Evidence.pairs(self) -> List<Pair> {
   var pairs = List<Pair>()
   pairs.reserve(@pair_count())
@@ -37,10 +46,14 @@ pub fn Evidence.blocks(self) -> List<Block> {
 
 // Returns up to this many of the pairs, evenly spaced and all loose.
 pub fn Evidence.scattered(self, max_count: Size) -> Evidence {
-  pairs = @pairs()
-  count = min(pairs.size, max_count)
-  loose = List.filled_by(count, at => pairs[at * pairs.size / count])
+  count = min(@pair_count(), max_count)
+  loose = List.filled_by(count, at => @pair(at * @pair_count() / count))
   Evidence { patches: [], loose, pixel_count: @pixel_count }
+}
+
+fn Evidence.pair(self, at: Size) -> Pair {
+  in_patches = patch_size * @patches.size
+  if at < in_patches { @patches[at / patch_size][at % patch_size] } else { @loose[at - in_patches] }
 }
 
 pub fn Evidence.edit_pairs(edit self, change: fn(edit Pair)) {

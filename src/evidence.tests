@@ -11,6 +11,9 @@ test "the patches come first, and loose pairs make blocks of their own" {
   evidence = fifty()
   expect evidence.pair_count() == 50
   expect evidence.pairs() == List.filled_by(50, at => numbered(at))
+  var visited = List<Pair>()
+  evidence.each_pair(pair => visited.push(pair))
+  expect visited == evidence.pairs()
   expect evidence.blocks().map(block => (Int(block[0].original[0]), block.size))
     == [(0, 16), (16, 16), (32, 16), (48, 2)]
 }

@@ -21,12 +21,11 @@ fn for_each_channel(entries_for: pure fn(Int) -> Entries) -> Adjustment {
 // Each entry is the median of what that sample became. This ignores retouching, unless most of the
 // pixels with that sample were retouched.
 pub fn from_medians(evidence: Evidence) -> Adjustment {
-  pairs = evidence.pairs()
   for_each_channel(channel => {
     var counts = List.filled(256 * 256, u32(0))
-    for pair in pairs {
+    evidence.each_pair(pair => {
       counts[256 * Int(pair.original[channel]) + Int(pair.finished[channel])] += 1
-    }
+    })
 
     counts.chunks(256).map(outcomes => median(outcomes))
   })
@@ -35,7 +34,7 @@ pub fn from_medians(evidence: Evidence) -> Adjustment {
 // Dodging a face or burning the corners can move every pixel that has some sample. But it moves
 // their neighbors too, so this goes by how much the finished samples rise within each block.
 pub fn from_rises(evidence: Evidence) -> Adjustment {
-  (blocks, pairs) = (evidence.blocks(), evidence.pairs())
+  blocks = evidence.blocks()
   for_each_channel(channel => {
     rises = rises_to_each_sample(blocks, channel)
     entries = chained(rises)
@@ -43,11 +42,11 @@ pub fn from_rises(evidence: Evidence) -> Adjustment {
 
     // The rises don't say how high a group is, so it's lifted to suit the most pairs.
     var misses = List.filled(256, List<u8>()), is_seen = [false; 256]
-    for pair in pairs {
+    evidence.each_pair(pair => {
       sample = Int(pair.original[channel])
       misses[group_of[sample]].push(pair.finished[channel] -% entries[sample])
       is_seen[sample] = true
-    }
+    })
 
     lifts = misses.map(own => commonest(own))
     List.filled_by(256, sample => {
