@@ -11,8 +11,8 @@ None.
 2. An original with the wrong checksum is refused, and so is a damaged difference or archive. They
    never give me a wrong picture, and they change nothing in the folder that I restore to.
 3. When `restore` exits with 0, every version is in the folder under its own name, byte for byte.
-4. A command never overwrites its own inputs, and never leaves half a file. `archive` and `add` never
-   replace any file that had anything in it when they began.
+4. A command never overwrites its own inputs, and never leaves half a file. `archive` and `add`
+   never replace any file that had anything in it when they began.
 5. I pay for the retouching, and hardly at all for a crop or a color adjustment, including a change
    of color profile or levels that clip.
 6. Each tile uses the predictor with the lower measured cost, so a new backdrop doesn't lean on the
@@ -26,13 +26,14 @@ README.md has the limits and the exit codes.
 
 **Differences**
 - The finished picture's header comes back as it was, with its comments.
-- A tile's measured cost is the sum of log2(2n + 1) over its errors, where n is an error's size. It's
-  an estimate, and the map shows what was really spent. In a tie, the tile uses the original.
-- The original's prediction also follows the errors just before it, so dodging and burning are cheap,
-  and the untouched tiles don't pay for them.
+- A tile's measured cost is the sum of log2(2n + 1) over its errors, where n is an error's size.
+  It's an estimate, and the map shows what was really spent. In a tie, the tile uses the original.
+- The original's prediction also follows the errors just before it, so dodging and burning are
+  cheap, and the untouched tiles don't pay for them.
 - `pack` saves before it prints, so if only the map is lost, the difference is still good.
 
 **Archives**
+- An archive's bytes depend only on the original and the versions' names and files.
 - Names are compared byte by byte, so `A.ppm` and `a.ppm` are two names, and so are two spellings of
   an accent. The control characters are U+0000 to U+001F and U+007F to U+009F.
 - `extract` takes a name and not a path. One that starts with a dash has to follow `--`.
