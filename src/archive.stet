@@ -109,7 +109,11 @@ pub fn unpack(original_file: [u8], file: [u8]) -> List<Version> fails ReadRefusa
   stored = open(original_file, file)
   order = chains.bases_first(stored.bases()) else fail damaged
   var versions = stored.entries.map(entry => Version { name: entry.name, file: [] })
-  for at in order {
+  for step, at in order {
+    invariant every done in order[..step] {
+      has_checksum_of(stored.entries[done], versions[done].file)
+    }
+
     entry = stored.entries[at]
     base_file = if entry.base is some(base) { versions[base].file[..] } else { original_file }
     versions[at].file = rebuild(base_file, entry)
